@@ -1,0 +1,77 @@
+// These tests run the real main on a simulated network and clock, so a wait takes no time and a
+// race can be repeated.
+import tasks
+import server/scenarios { checkpoint, close, send_sigterm, wait, write_bytes }
+
+fn with_server(scenario: fn()) {
+  scenarios.run(main, settings: ["--listen", "127.0.0.1:8090"], scenario)
+}
+
+// Sends a line on the named connection, which stays open, and returns what arrives.
+fn send(connection: Str, line: Str) -> Text {
+  write_bytes(connection, "{line}\n", 1s).bytes().utf8_lossy()
+}
+
+fn receive(connection: Str) -> Text { write_bytes(connection, "", 100ms).bytes().utf8_lossy() }
+
+// Connects each of these guests, on a connection of the same name.
+fn arrive(names: [Str]) {
+  for name in names {
+    expect send(name, name).contains("Welcome to the cloud, {name}.")
+  }
+}
+
+test "a name is asked for until it's a good one that's free" with scenarios {
+  with_server(() => {
+    arrive(["Ann"])
+    expect receive("b") == "~ Fishing for Weathervanes ~\nWhat is your name, monarch?\n"
+    for bad in ["", "Queen Ann", "Ann\u{1b}[2J", "x".repeat(17)[..]] {
+      expect send("b", bad).starts_with("A name is 1 to 16 letters")
+    }
+
+    expect send("b", "ANN") == "That name is taken. Try another.\n"
+    expect send("b", " Bob\r").starts_with("Welcome to the cloud, Bob.")
+  })
+}
+
+test "a name is free again once its guest quits or is cut off" with scenarios {
+  with_server(() => {
+    arrive(["Ann", "Bob"])
+    reply = write_bytes("Ann", "quit\n", 1s)
+    expect reply.bytes() == "Fair winds!\n" and reply.is_closed()
+    close("Ann")
+    close("Bob")
+    wait(1s)
+    arrive(["Ann", "Bob"])
+  })
+}
+
+test "of several who ask for a name at once, one gets it" with scenarios {
+  with_server(() => {
+    replies = simulate(only: [], () => tasks.map_index(3, i => send("client-{i}", "Ann")))
+    expect replies.count(reply => reply.contains("Welcome")) == 1
+    expect replies.count(reply => reply.contains("That name is taken")) == 2
+  })
+}
+
+test "a bad line doesn't end a visit, but a long silence does" with scenarios {
+  with_server(() => {
+    arrive(["Ann"])
+    expect send("Ann", "x".repeat(5000)) == "That line is too long.\n"
+    wait(29m)
+    expect send("Ann", "dance").starts_with("That isn't a command")
+    wait(31m)
+    expect receive("Ann") == "You've been silent for too long. Goodbye.\n"
+  })
+}
+
+test "a shutdown says goodbye, and doesn't wait for an idle guest" with scenarios {
+  with_server(() => {
+    arrive(["Ann"])
+    since = checkpoint()
+    send_sigterm()
+    expect since.exit_codes() == [0]
+    expect checkpoint().at - since.at < 1000
+    expect receive("Ann") == "The server is shutting down. Goodbye.\n"
+  })
+}

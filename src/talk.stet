@@ -1,0 +1,88 @@
+// Handles one connection: it asks for a name, and then runs each line as a command.
+import net
+import shared_state
+import tasks
+import server/listener
+import ./guests { Name }
+import ./lobby { Shared }
+
+const max_line_size = 256
+const idle_timeout = 30m  // for a guest who has given a name, and may be waiting for friends
+
+pub const options: listener.Options = listener.Options {
+  files_per_connection: 0,
+  memory_per_connection: 160 << 10,  // a full outbox, and another that's being sent
+  shutdown_timeout: 4s,
+  limits: tasks.Limits { cpu: :per_slice(10s), memory: 4 << 20 },
+}
+
+// However the connection ends, even in a panic, its Visit is dropped, and that runs the cleanup.
+unique type Visit { name: Text } cleanup depart(name)
+
+fn depart(name: Str) {
+  shared_state.change(Shared, (lobby, _) => lobby.depart(name))
+}
+
+pub fn handle_connection(edit connection: listener.Connection) {
+  connection.send("~ Fishing for Weathervanes ~\nWhat is your name, monarch?\n")
+  visit = ask_name(edit connection) else return connection.send("Fair winds!\n")
+  connection.idle_timeout = idle_timeout
+  loop {
+    outbox = shared_state.change(Shared, (lobby, _) => lobby.guests.take_outbox(visit.name))
+    connection.send(outbox.text)
+    if outbox.is_last { return }
+
+    line = next_line(edit connection, visit.name) else continue
+    if line.trim().equals_no_case_ascii("quit") { return connection.send("Fair winds!\n") }
+    shared_state.change(Shared, (lobby, tx) => {
+      lobby.guests.tell(edit tx, visit.name, "That isn't a command.")
+    })
+  }
+}
+
+// Asks until it gets a name that's free. Returns none if the caller quits instead.
+fn ask_name(edit connection: listener.Connection) -> Visit? {
+  loop {
+    connection.mark_idle()
+    line = connection.read_line(max_line_size).utf8_lossy()
+    if line.trim().equals_no_case_ascii("quit") { return none }
+    name = Name.of(line.trim()) else {
+      connection.send("A name is 1 to 16 letters or digits, with no spaces. Try another.\n")
+      continue
+    }
+
+    if shared_state.change(Shared, (lobby, tx) => lobby.arrive(edit tx, name)) {
+      return Visit { name }
+    }
+
+    connection.send("That name is taken. Try another.\n")
+  }
+}
+
+// Waits for a line. Returns none if there's something to send first.
+fn next_line(edit connection: listener.Connection, name: Str) -> Text? {
+  connection.mark_idle()
+  line = connection.read_line_or(
+    max_line_size,
+    guests.doorbell(name),
+    () => shared_state.read(Shared, lobby => lobby.guests.has_output(name)),
+  ) catch :too_long {
+    // A slip of the keyboard shouldn't cost a player their seat.
+    connection.skip_line()
+    connection.send("That line is too long.\n")
+    return none
+  }
+
+  (try line).utf8_lossy()
+}
+
+// The listener calls this whenever a connection ends, unless handle_connection returned normally.
+pub fn send_goodbye(socket: net.Conn, reason: listener.EndReason) {
+  match reason {
+    :full => _ = Net.write(socket, "The cloud is full. Try again later.\n")
+    :draining => _ = Net.write(socket, "The server is shutting down. Goodbye.\n")
+    :idle => _ = Net.write(socket, "You've been silent for too long. Goodbye.\n")
+    :too_long => _ = Net.write(socket, "That line is too long. Goodbye.\n")
+    :stopped(_) | :closed | :aborted => {}
+  }
+}
