@@ -45,7 +45,7 @@ pub fn Board.ahead_after(self, card: Card) -> Size {
 
 // Returns the board once the seat whose turn it is has played this card. If that completes the
 // trick, its winner hangs a vane that points with the final wind, and leads the next.
-pub fn Board.after(self, card: Card) -> Board {
+pub fn Board.after(take self, card: Card) -> Board {
   require not @is_round_over()
   claim result.wind == card.swing(@wind) and result.chains.size == @chains.size
   claim if not @is_last_card() {

@@ -1,0 +1,113 @@
+// A whole game: the hands, the rounds and the scores. The hands are private to this module, and
+// leave it only in a seat's View.
+import ./board { Board, SeatCount, View, hand_size }
+import ./cards { Card }
+import ./trick { may_play, revokes }
+
+pub type Game {
+  hands: List<List<Card>>,
+  banked: List<Int>,         // each seat's score from earlier rounds
+  pub readonly round: Size,  // from 1
+  pub readonly board: Board,
+}
+  claim @hands.size == @board.chains.size and @banked.size == @hands.size
+  claim 1 <= @round <= @hands.size
+  // Nobody runs out of cards early, or has any left over.
+  claim every seat, hand in @hands {
+    hand.size == @board.tricks_left - if has_played(@board, seat) { 1 } else { 0 }
+  }
+
+spec fn has_played(board: Board, seat: Int) -> Bool {
+  position = seat - board.leader + if seat < board.leader { board.chains.size } else { 0 }
+  position < board.trick.size
+}
+
+pub type Refusal = not_your_turn | not_in_hand | must_follow_suit
+
+// `deck` is all of the cards, shuffled.
+pub fn Game.new(seat_count: SeatCount, deck: [Card]) -> Game {
+  Game {
+    hands: deal(seat_count, deck),
+    banked: List.filled(seat_count, 0),
+    round: 1,
+    board: Board(seat_count, leader: 0, wind: :n),
+  }
+}
+
+// The cards that are left over stay unseen.
+fn deal(seat_count: SeatCount, deck: [Card]) -> List<List<Card>> {
+  require deck.size >= seat_count * hand_size
+  claim result.size == seat_count and every hand in result { hand.size == hand_size }
+
+  List.filled_by(seat_count, seat => {
+    deck[seat * hand_size..(seat + 1) * hand_size].sorted_by(
+      card => (Int(card.gust), Int(card.point))
+    )
+  })
+}
+
+pub fn Game.view(self, seat: Size) -> View { View { seat, hand: @hands[seat], board: @board } }
+
+pub fn Game.play(edit self, seat: Size, card: Card) fails Refusal {
+  claim succeeds == (old self).allows(seat, card)
+  claim if fails { identical(self, old self) }
+
+  // What everyone sees next depends on only the card, and not on any hand.
+  claim if succeeds { @board == (old @board).after(card) }
+
+  // The card leaves its player's hand, and no other card moves.
+  claim if succeeds { is_permutation(@hands[seat] + [card], (old @hands)[seat]) }
+  claim every other, hand in @hands {
+    if other != seat { hand == (old @hands)[other] }
+  }
+
+  claim @banked == old @banked and @round == old @round
+
+  if @board.is_round_over() or seat != @board.turn() { fail Refusal.not_your_turn }
+  at = @hands[seat].find(card) else fail Refusal.not_in_hand
+  if not may_play(@hands[seat], @board.trick, card) { fail Refusal.must_follow_suit }
+  _ = @hands[seat].remove(at)
+  @board = @board.after(card)
+}
+
+spec fn Game.allows(self, seat: Int, card: Card) -> Bool {
+  is_turn = @board.tricks_left > 0 and seat == (@board.leader + @board.trick.size) % @hands.size
+  is_turn and @hands[seat].has(card) and not revokes(@hands[seat], @board.trick, card)
+}
+
+// Each seat's score, if the chains were hauled up as they hang now.
+pub fn Game.scores(self) -> List<Int> {
+  claim result.size == @banked.size
+  claim every seat, score in result { score == @banked[seat] + @board.chains[seat].score() }
+
+  List.filled_by(@banked.size, seat => @banked[seat] + @board.chains[seat].score())
+}
+
+// There's a round for each seat, so that each has the first lead once.
+pub fn Game.is_last_round(self) -> Bool { @round == @board.seat_count() }
+
+// Hauls up the chains and deals again. The wind stays where it was.
+pub fn Game.next_round(edit self, deck: [Card]) {
+  require @board.is_round_over() and not @is_last_round()
+
+  // Nobody gains or loses a point between rounds.
+  claim @banked == (old self).scores() and @board.chains.all(chain => chain.vanes.is_empty())
+
+  self = Game {
+    hands: deal(@board.seat_count(), deck),
+    banked: @scores(),
+    round: @round + 1,
+    board: Board(@board.seat_count(), leader: @round, wind: @board.wind),
+  }
+}
+
+// The seats with the highest score, who share the win if there are several.
+pub fn Game.winners(self) -> List<Size> {
+  scores = @scores()
+  var winners = List<Size>()
+  for seat, score in scores {
+    if scores.all(other => other <= score) { winners.push(seat) }
+  }
+
+  winners
+}
