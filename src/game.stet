@@ -2,6 +2,7 @@
 // leave it only in a seat's View.
 import ./board { Board, SeatCount, View, hand_size }
 import ./cards { Card }
+import ./computer
 import ./trick { may_play, revokes }
 
 pub type Game {
@@ -47,6 +48,23 @@ fn deal(seat_count: SeatCount, deck: [Card]) -> List<List<Card>> {
 }
 
 pub fn Game.view(self, seat: Size) -> View { View { seat, hand: @hands[seat], board: @board } }
+
+// The card that a computer would play for the seat whose turn it is.
+pub fn Game.computer_card(self) -> Card {
+  require not @board.is_round_over()
+  claim @allows(@board.turn(), result)
+
+  computer.choose(@view(@board.turn()))
+}
+
+// However the other hands differ, a seat sees the same, and a computer there plays the same card.
+pub proof fn other_hands_are_hidden(a: Game, b: Game, seat: Size) {
+  require a.board == b.board and seat < a.hands.size and a.hands[seat] == b.hands[seat]
+  claim a.view(seat) == b.view(seat)
+  claim if seat == a.board.turn() and not a.board.is_round_over() {
+    if a.computer_card() returns card { b.computer_card() == card }
+  }
+}
 
 pub fn Game.play(edit self, seat: Size, card: Card) fails Refusal {
   claim succeeds == (old self).allows(seat, card)
