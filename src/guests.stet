@@ -43,6 +43,12 @@ pub fn Guests.tell(edit self, edit tx: Tx, name: Str, lines: Str) {
   tx.wake_all(doorbell(name))
 }
 
+// Queues a last line, after which the guest's connection ends.
+pub fn Guests.dismiss(edit self, edit tx: Tx, name: Str, line: Str) {
+  @tell(edit tx, name, line)
+  @outboxes.at_to_edit(key(name)).is_last = true
+}
+
 pub fn Guests.has_output(self, name: Str) -> Bool { @outboxes.at(key(name)).text != "" }
 
 pub fn Guests.take_outbox(edit self, name: Str) -> Outbox {

@@ -1,21 +1,100 @@
 // The state that all connections share. A change runs on a draft, so if it fails or panics, the
 // state stays as it was and the other connections carry on.
-import shared_state { SharedState, Tx, Visitor }
+import shared_state { SharedState, Table, Tx, Visitor }
+import ./board { SeatCount }
+import ./card_table { CardTable, Refused }
+import ./command { Command }
 import ./guests { Guests, Name }
+
+const max_tables_listed = 20
 
 pub shared port Shared = SharedState<Lobby>
 
-pub type Lobby { pub guests: Guests = Guests() }
+pub type Lobby {
+  pub guests: Guests = Guests(),
+  tables: Table<Int, CardTable> = Table(),  // Each has at least one person.
+  seating: Table<Text, Int> = Table(),      // the table of each seated guest, by their name's key
+  next_table: Int = 1,
+}
 
-fn Lobby.visit_tables(edit self, edit visitor: Visitor) { @guests.visit(edit visitor) }
+fn Lobby.visit_tables(edit self, edit visitor: Visitor) {
+  @guests.visit(edit visitor)
+  @tables.visit(edit visitor)
+  @seating.visit(edit visitor)
+}
 
 pub fn new() -> SharedState<Lobby> { shared_state.new(Lobby {}, Lobby.visit_tables) }
 
 // Returns false if the name is taken.
 pub fn Lobby.arrive(edit self, edit tx: Tx, name: Name) -> Bool {
   if not @guests.add(name) { return false }
-  @guests.tell(edit tx, name, "Welcome to the cloud, {name}.")
+  @guests.tell(edit tx, name, "Welcome to the cloud, {name}.\n{command.help}")
   true
 }
 
-pub fn Lobby.depart(edit self, name: Str) { @guests.remove(name) }
+pub fn Lobby.depart(edit self, edit tx: Tx, name: Str) {
+  if @table_of(name) is some(id) { @leave(edit tx, name, id) }
+  @guests.remove(name)
+}
+
+pub fn Lobby.run(edit self, edit tx: Tx, name: Str, order: Command) fails Refused {
+  match order {
+    :help => @guests.tell(edit tx, name, command.help)
+    :tables => @guests.tell(edit tx, name, @listing())
+    :open(seat_count) => _ = @open(edit tx, name, seat_count)
+    :join(friend) => {
+      id = @table_of(friend) else fail Refused { why: "Nobody of that name is at a table." }
+      @join(edit tx, name, id)
+    }
+    :leave => {
+      @leave(edit tx, name, @own_table(name))
+      @guests.tell(edit tx, name, "You leave the table.")
+    }
+    :quit => @guests.dismiss(edit tx, name, "Fair winds!")
+  }
+}
+
+fn Lobby.table_of(self, name: Str) -> Int? { @seating.get(guests.key(name)) }
+
+fn Lobby.own_table(self, name: Str) -> Int fails Refused {
+  @table_of(name)
+    else fail Refused { why: "You aren't at a table. Type help to see how to find one." }
+}
+
+// The tables that have a free seat, oldest first.
+fn Lobby.listing(self) -> Text {
+  ids = @tables.keys_where((_, card_table) => card_table.has_room()).sorted()
+  if ids.is_empty() { return "No table has a free seat. Type open to make one." }
+  var text = "Tables with a free seat:"
+  for id in ids.first_items(max_tables_listed) { text.add("\n  {@tables.at(id).summary()}") }
+  if ids.size > max_tables_listed { text.add("\n  and {ids.size - max_tables_listed} more") }
+  text
+}
+
+fn Lobby.open(edit self, edit tx: Tx, name: Str, seat_count: SeatCount) -> Int fails Refused {
+  id = @next_table
+  @next_table += 1
+  @tables.put(id, CardTable(seat_count))
+  @join(edit tx, name, id)
+  id
+}
+
+fn Lobby.join(edit self, edit tx: Tx, name: Str, id: Int) fails Refused {
+  if @table_of(name) is not none { fail Refused { why: "You're already at a table." } }
+  @seating.put(guests.key(name), id)
+  @change_table(edit tx, id, card_table => card_table.join(name))
+}
+
+fn Lobby.leave(edit self, edit tx: Tx, name: Str, id: Int) {
+  @seating.remove(guests.key(name))
+  @change_table(edit tx, id, card_table => card_table.leave(name))
+}
+
+// Every change to a table goes through here, which delivers its mail and closes it once it's empty.
+fn Lobby.change_table<E>(edit self, edit tx: Tx, id: Int, change: fn(edit CardTable) fails E)
+    fails E {
+  edit card_table = @tables.at_to_edit(id)
+  change(edit card_table)
+  for message in card_table.take_mail() { @guests.tell(edit tx, message.to, message.lines) }
+  if card_table.people().is_empty() { @tables.remove(id) }
+}

@@ -3,6 +3,7 @@ import net
 import shared_state
 import tasks
 import server/listener
+import ./command
 import ./guests { Name }
 import ./lobby { Shared }
 
@@ -20,7 +21,7 @@ pub const options: listener.Options = listener.Options {
 unique type Visit { name: Text } cleanup depart(name)
 
 fn depart(name: Str) {
-  shared_state.change(Shared, (lobby, _) => lobby.depart(name))
+  shared_state.change(Shared, (lobby, tx) => lobby.depart(edit tx, name))
 }
 
 pub fn handle_connection(edit connection: listener.Connection) {
@@ -33,11 +34,19 @@ pub fn handle_connection(edit connection: listener.Connection) {
     if outbox.is_last { return }
 
     line = next_line(edit connection, visit.name) else continue
-    if line.trim().equals_no_case_ascii("quit") { return connection.send("Fair winds!\n") }
-    shared_state.change(Shared, (lobby, tx) => {
-      lobby.guests.tell(edit tx, visit.name, "That isn't a command.")
-    })
+    run_line(visit.name, line)
   }
+}
+
+fn run_line(name: Str, line: Str) {
+  order = command.parse(line) else return tell(name, "That isn't a command. Type help for a list.")
+  shared_state.change(Shared, (lobby, tx) => lobby.run(edit tx, name, order)) catch refused {
+    tell(name, refused.why)
+  }
+}
+
+fn tell(name: Str, line: Str) {
+  shared_state.change(Shared, (lobby, tx) => lobby.guests.tell(edit tx, name, line))
 }
 
 // Asks until it gets a name that's free. Returns none if the caller quits instead.
@@ -45,7 +54,7 @@ fn ask_name(edit connection: listener.Connection) -> Visit? {
   loop {
     connection.mark_idle()
     line = connection.read_line(max_line_size).utf8_lossy()
-    if line.trim().equals_no_case_ascii("quit") { return none }
+    if command.parse(line) is some(:quit) { return none }
     name = Name.of(line.trim()) else {
       connection.send("A name is 1 to 16 letters or digits, with no spaces. Try another.\n")
       continue

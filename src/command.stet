@@ -1,0 +1,36 @@
+// What a guest can type. Case and extra spaces don't matter.
+import ./board { SeatCount }
+
+pub const usual_seat_count: SeatCount = 4
+
+pub type Command = help | tables | open(SeatCount) | join(name: Text) | leave | quit
+
+pub fn parse(line: Str) -> Command? {
+  match line.lower_ascii().words().list() {
+    [] | ["help"] => :help
+    ["tables"] => :tables
+    ["open"] => :open(usual_seat_count)
+    ["open", seats] => :open(try SeatCount.of(try seats.parse_digits(10)))
+    ["join", name] => :join(name)
+    ["leave"] => :leave
+    ["quit"] => :quit
+    else => none
+  }
+}
+
+pub const help = """
+  Commands:
+    open [3-5]   open a table with that many seats, or 4
+    tables       list the tables that have a free seat
+    join NAME    sit down at NAME's table
+    leave        leave your table
+    quit         hang up
+  """
+
+expect parse("  JOIN  Ann ") == :join("ann")
+expect parse("open") == :open(4)
+expect parse("open 5") == :open(5)
+
+test "a table has three to five seats" {
+  expect parse("open {each("2", "6", "-3", "three", "99999999999999999999")}") is none
+}
