@@ -1,0 +1,42 @@
+import ./cards
+
+const names: List<Text> = ["Ann", "Bob", "Cat"]
+
+fn told(before: Str, label: Str) -> Text {
+  play(board.played(before), cards.one(label), board.played("{before} {label}"), names)
+}
+
+fn asked(played: Str, held: Str) -> List<Text> {
+  position = board.played(played)
+  view = View { seat: position.turn(), hand: cards.of(held), board: position }
+  prompt(view, names).lines().map(line => Text(line))
+}
+
+test "a play names the card, the wind, and whoever wins the trick" {
+  expect told("", "E2") == "Bob plays E2. The wind swings to NE."
+  expect told("E2 S2", "N2")
+    == "Ann plays N2. The wind swings to NE.\nBob hooks the NE vane with E2. Chain: NE."
+}
+
+test "a tangle says what fell" {
+  expect told("E2 S2 N2  NE1 SW1", "N1").lines()[1]
+    == "Bob hooks the ENE vane with NE1, but it TANGLES with NE! 2 vanes crash into the town. Chain: bare."
+}
+
+test "a prompt lists only the legal cards, with what each would do" {
+  expect asked("E2 S2 N2  NE1 SW1", "N1 ESE1 W3") == [
+    "Your hand: N1 ESE1  |  W3",
+    "Your chain: bare",
+    "  N1    wind to ENE  Bob wins, in a tangle",
+    "  ESE1  wind to ESE  you win",
+    "Your turn. Follow with a puff.",
+  ]
+  expect asked("E2", "NE1 ENE1")[2..] == [
+    "  NE1   wind to ENE  Bob is closest",
+    "  ENE1  wind to ENE  you're closest",
+    "Your turn. You have no breezes, so play any card.",
+  ]
+  expect asked("", "S3")[2..] == ["  S3    wind to ENE  5 away", "Your turn. Lead any card."]
+}
+
+expect victory(["Ann", "Cat"]) == "== Game over. Ann and Cat share the win! =="
