@@ -1,5 +1,8 @@
-// One table: who sits there, and what each of them is told.
-import ./board { SeatCount }
+// One table: who sits there, the game that they're playing, and what each of them is told.
+import ./board { SeatCount, View }
+import ./cards { Card }
+import ./game { Game, Refusal }
+import ./words
 
 pub data Message { to: Text, lines: Text }
 
@@ -11,7 +14,8 @@ type Monarch { name: Text }
 pub type CardTable {
   seat_count: SeatCount,
   monarchs: List<Monarch> = [],  // by seat
-  mail: List<Message> = [],      // what the lobby has yet to deliver
+  game: Game? = none,
+  mail: List<Message> = [],  // what the lobby has yet to deliver
 }
 
 pub fn CardTable.new(seat_count: SeatCount) -> CardTable { CardTable { seat_count } }
@@ -20,6 +24,8 @@ pub fn CardTable.take_mail(edit self) -> List<Message> { replace(edit @mail, [])
 
 // In the order in which they sat down. The first is the host.
 pub fn CardTable.people(self) -> List<Text> { @monarchs.map(monarch => monarch.name) }
+
+fn CardTable.names(self) -> List<Text> { @monarchs.map(monarch => monarch.name) }
 
 pub fn CardTable.has_room(self) -> Bool { @monarchs.size < @seat_count }
 
@@ -38,12 +44,89 @@ fn CardTable.announce(edit self, lines: Str) {
 }
 
 pub fn CardTable.join(edit self, name: Str) fails Refused {
+  if @game is not none {
+    fail Refused { why: "That table is in the middle of a game." }
+  }
+
   if not @has_room() { fail Refused { why: "That table is full." } }
   @monarchs.push(Monarch { name })
-  @announce("{name} sits down. At the table: {@summary()}.")
+  @announce("{name} sits down. {@roll_call()}")
 }
 
 pub fn CardTable.leave(edit self, name: Str) {
   _ = @monarchs.remove(@seat_of(name))
-  @announce("{name} leaves. At the table: {@summary()}.")
+  @game = none
+  if not @people().is_empty() { @announce("{name} leaves. {@roll_call()}") }
+}
+
+fn CardTable.host(self) -> Text { @people()[0] }
+
+fn CardTable.roll_call(self) -> Text { "At the table: {@summary()}.\n{@host()} can type start." }
+
+pub fn CardTable.start(edit self, name: Str) fails Refused {
+  if @game is not none { fail Refused { why: "The game has already started." } }
+  if name != @host() { fail Refused { why: "Only {@host()} can start the game." } }
+  if @has_room() { fail Refused { why: "There are still empty seats." } }
+  @game = Game(@seat_count, cards.shuffled_deck())
+  @announce("The hooks are lowered. In order of play: {@names().join(", ")}.")
+  @begin_round()
+}
+
+pub fn CardTable.play(edit self, name: Str, card: Card) fails Refused {
+  if @game is none { fail Refused { why: "The game hasn't started." } }
+  @play_card(@seat_of(name), card) catch refusal {
+    position = @current().board
+    fail Refused {
+      why: match refusal {
+        :not_your_turn => "It's {@names()[position.turn()]}'s turn."
+        :not_in_hand => "You don't have {card.label()}."
+        :must_follow_suit => "You must follow suit with a {position.trick[0].gust.name}."
+      },
+    }
+  }
+}
+
+fn CardTable.current(self) -> edit Game { @game else panic("a game is being played") }
+
+fn CardTable.play_card(edit self, seat: Size, card: Card) fails Refusal {
+  before = @current().board
+  @current().play(seat, card)
+  @announce(words.play(before, card, @current().board, @names()))
+  if @current().board.is_round_over() { @end_round() } else { @begin_turn() }
+}
+
+fn CardTable.begin_round(edit self) {
+  @announce("\n== Round {@current().round} of {@seat_count} ==")
+  for name in @people() { @tell(name, words.hand(@view_of(name).hand)) }
+  @begin_turn()
+}
+
+fn CardTable.begin_turn(edit self) {
+  position = @current().board
+  if position.trick.is_empty() { @announce("\n{words.trick_heading(position, @names())}") }
+  name = @names()[position.turn()]
+  for other in @people() {
+    @tell(
+      other,
+      if other == name { words.prompt(@view_of(name), @names()) } else { "Waiting for {name}..." },
+    )
+  }
+}
+
+fn CardTable.end_round(edit self) {
+  @announce("\nThe chains are hauled up. Scores:\n{@standings()}")
+  if not @current().is_last_round() {
+    @current().next_round(cards.shuffled_deck())
+    return @begin_round()
+  }
+
+  @announce(words.victory(@current().winners().map(seat => @names()[seat])))
+  @game = none
+  @announce(@roll_call())
+}
+
+fn CardTable.view_of(self, name: Str) -> View { @current().view(@seat_of(name)) }
+
+fn CardTable.standings(self) -> Text {
+  words.standings(@current().board, @current().scores(), @names())
 }

@@ -1,9 +1,18 @@
 // What a guest can type. Case and extra spaces don't matter.
 import ./board { SeatCount }
+import ./cards { Card }
 
 pub const usual_seat_count: SeatCount = 4
 
-pub type Command = help | tables | open(SeatCount) | join(name: Text) | leave | quit
+pub type Command =
+  | help
+  | tables
+  | open(SeatCount)
+  | join(name: Text)
+  | start
+  | play(Card)
+  | leave
+  | quit
 
 pub fn parse(line: Str) -> Command? {
   match line.lower_ascii().words().list() {
@@ -12,8 +21,10 @@ pub fn parse(line: Str) -> Command? {
     ["open"] => :open(usual_seat_count)
     ["open", seats] => :open(try SeatCount.of(try seats.parse_digits(10)))
     ["join", name] => :join(name)
+    ["start"] => :start
     ["leave"] => :leave
     ["quit"] => :quit
+    ["play", card] | [card] => :play(try cards.parse(card))
     else => none
   }
 }
@@ -23,11 +34,15 @@ pub const help = """
     open [3-5]   open a table with that many seats, or 4
     tables       list the tables that have a free seat
     join NAME    sit down at NAME's table
+    start        start the game at your table
+    CARD         play a card, such as NNE2
     leave        leave your table
     quit         hang up
   """
 
 expect parse("  JOIN  Ann ") == :join("ann")
+expect parse("sw3") == :play(Card { point: :sw, gust: :gale })
+expect parse("play SW3") == parse("sw3")
 expect parse("open") == :open(4)
 expect parse("open 5") == :open(5)
 

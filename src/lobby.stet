@@ -46,6 +46,9 @@ pub fn Lobby.run(edit self, edit tx: Tx, name: Str, order: Command) fails Refuse
       id = @table_of(friend) else fail Refused { why: "Nobody of that name is at a table." }
       @join(edit tx, name, id)
     }
+    :start => @change_table(edit tx, @own_table(name), card_table => card_table.start(name))
+    :play(card) =>
+      @change_table(edit tx, @own_table(name), card_table => card_table.play(name, card))
     :leave => {
       @leave(edit tx, name, @own_table(name))
       @guests.tell(edit tx, name, "You leave the table.")

@@ -2,6 +2,7 @@
 // race can be repeated.
 import tasks
 import server/scenarios { checkpoint, close, send_sigterm, wait, write_bytes }
+import ./cards { Card }
 
 fn with_server(scenario: fn()) {
   scenarios.run(main, settings: ["--listen", "127.0.0.1:8090"], scenario)
@@ -121,5 +122,98 @@ test "a long list of tables is cut short" with scenarios {
   with_server(() => {
     for i in 0..22 { _ = send("guest{i}", "guest{i}\nopen") }
     expect send("guest0", "tables").ends_with("  guest19 (1 of 4 seats)\n  and 2 more\n")
+  })
+}
+
+// Seats these guests at a new table, and has the first start the game.
+fn start_game(seat_count: Int, names: [Str]) {
+  arrive(names)
+  _ = send(names[0], "open {seat_count}")
+  for name in names[1..] { _ = send(name, "join {names[0]}") }
+  _ = write_bytes(names[0], "start\n", 0s)
+}
+
+// The cards that the latest prompt offers.
+fn offered(text: Str) -> List<Text> {
+  prompt = text.split_text("Your hand:").last() else panic("a split has a part")
+  prompt.lines()
+    .filter_map(line => if line.words().list() is [card, "wind", ..] { Text(card) } else { none })
+}
+
+fn cards_in(text: Str) -> List<Card> {
+  text.replace(".", " ").words().filter_map(word => cards.parse(word))
+}
+
+// Plays the first card on offer at each turn, until the game ends. Returns all that the guest read.
+fn play_to_end(name: Str) -> Text {
+  var transcript = "", answer = ""
+  for _ in 0..5000 {
+    text = write_bytes(name, answer, 1s).bytes().utf8_lossy()
+    transcript.add(text)
+    if text.contains("Game over") { return transcript }
+    answer = if text.contains("Your turn.") { "{offered(text)[0]}\n" } else { "" }
+  }
+
+  panic("the game never ended")
+}
+
+// Until a card is played, only the guest who was dealt it may read of it.
+fn expect_no_peeking(transcript: Str) {
+  for round in transcript.split_text("== Round").list()[1..] {
+    var known = cards_in(round.lines()[1])
+    expect known.size == 9
+    for line in round.lines() {
+      if line.contains(" plays ") { known.push(cards_in(line)[0]) }
+      expect cards_in(line).all(card => known.has(card))
+    }
+  }
+}
+
+fn ending(transcript: Str) -> Text {
+  Text(transcript.split_text("hauled up").last() else panic("a split has a part"))
+}
+
+test "three people play a whole game, see only their own hands, and can play again" with scenarios {
+  with_server(() => {
+    names: List<Str> = ["Ann", "Bob", "Cat"]
+    start_game(3, names)
+    transcripts = tasks.map(names, name => play_to_end(name))
+    for transcript in transcripts {
+      expect transcript.count("== Round") == 3 and transcript.count("Your turn.") == 27
+      expect transcript.count(" hooks the ") == 27
+      expect ending(transcript) == ending(transcripts[0])
+      expect_no_peeking(transcript)
+    }
+
+    expect send("Ann", "start").contains("== Round 1 of 3 ==")
+  })
+}
+
+test "only the host starts a game, and nobody joins one that's under way" with scenarios {
+  with_server(() => {
+    arrive(["Ann", "Bob", "Cat", "Dan"])
+    _ = send("Ann", "open 3")
+    for name in ["Bob", "Cat"] { _ = send(name, "join Ann") }
+    expect send("Cat", "N1") == "The game hasn't started.\n"
+    expect send("Cat", "start") == "Only Ann can start the game.\n"
+    expect send("Ann", "start").contains("Your turn. Lead any card.")
+    expect send("Ann", "start") == "The game has already started.\n"
+    expect send("Dan", "join Ann") == "That table is in the middle of a game.\n"
+  })
+}
+
+test "a play is refused out of turn, from another's hand, or off suit" with scenarios {
+  with_server(() => {
+    start_game(3, ["Ann", "Bob", "Cat"])
+    (ann, bob) = (cards_in(receive("Ann")), cards_in(receive("Bob")))
+    expect send("Bob", bob[0].label()) == "It's Ann's turn.\n"
+    expect send("Ann", bob[0].label()) == "You don't have {bob[0].label()}.\n"
+
+    lead = ann.first_where(card => bob.any(held => held.gust == card.gust)) else panic("odd deal")
+    off_suit = bob.first_where(card => card.gust != lead.gust) else panic("odd deal")
+    _ = send("Ann", lead.label())
+    legal = offered(receive("Bob"))
+    expect send("Bob", off_suit.label()) == "You must follow suit with a {lead.gust.name}.\n"
+    expect send("Bob", "play {legal[0]}").starts_with("Bob plays {legal[0]}.")
   })
 }
