@@ -4,26 +4,33 @@ import ./cards { Card }
 import ./game { Game, Refusal }
 import ./words
 
+const computer_names: List<Text> = ["King Boreas", "Queen Zephyra", "Sultan Simoom", "Tsarina Bora"]
+
 pub data Message { to: Text, lines: Text }
 
 // Why a command can't be carried out, in words for the guest who gave it.
 pub data Refused { why: Text }
 
-type Monarch { name: Text }
+type Monarch { name: Text, is_computer: Bool = false }
 
 pub type CardTable {
   seat_count: SeatCount,
   monarchs: List<Monarch> = [],  // by seat
   game: Game? = none,
+  turn_began: MonotonicTime,
   mail: List<Message> = [],  // what the lobby has yet to deliver
 }
 
-pub fn CardTable.new(seat_count: SeatCount) -> CardTable { CardTable { seat_count } }
+pub fn CardTable.new(seat_count: SeatCount) -> CardTable {
+  CardTable { seat_count, turn_began: Clock.monotonic() }
+}
 
 pub fn CardTable.take_mail(edit self) -> List<Message> { replace(edit @mail, []) }
 
 // In the order in which they sat down. The first is the host.
-pub fn CardTable.people(self) -> List<Text> { @monarchs.map(monarch => monarch.name) }
+pub fn CardTable.people(self) -> List<Text> {
+  @monarchs.filter(monarch => not monarch.is_computer).map(monarch => monarch.name)
+}
 
 fn CardTable.names(self) -> List<Text> { @monarchs.map(monarch => monarch.name) }
 
@@ -54,19 +61,30 @@ pub fn CardTable.join(edit self, name: Str) fails Refused {
 }
 
 pub fn CardTable.leave(edit self, name: Str) {
-  _ = @monarchs.remove(@seat_of(name))
-  @game = none
+  seat = @seat_of(name)
+  if @game is not none {
+    @monarchs[seat] = Monarch { name: "{name}'s regent", is_computer: true }
+    return @announce("{name} leaves. A computer takes over as {@monarchs[seat].name}.")
+  }
+
+  _ = @monarchs.remove(seat)
   if not @people().is_empty() { @announce("{name} leaves. {@roll_call()}") }
 }
 
 fn CardTable.host(self) -> Text { @people()[0] }
 
-fn CardTable.roll_call(self) -> Text { "At the table: {@summary()}.\n{@host()} can type start." }
+fn CardTable.roll_call(self) -> Text {
+  hint = if @has_room() { ", and computers will take the empty seats" } else { "" }
+  "At the table: {@summary()}.\n{@host()} can type start{hint}."
+}
 
 pub fn CardTable.start(edit self, name: Str) fails Refused {
   if @game is not none { fail Refused { why: "The game has already started." } }
   if name != @host() { fail Refused { why: "Only {@host()} can start the game." } }
-  if @has_room() { fail Refused { why: "There are still empty seats." } }
+  for computer in computer_names.first_items(@seat_count - @monarchs.size) {
+    @monarchs.push(Monarch { name: computer, is_computer: true })
+  }
+
   @game = Game(@seat_count, cards.shuffled_deck())
   @announce("The hooks are lowered. In order of play: {@names().join(", ")}.")
   @begin_round()
@@ -83,6 +101,18 @@ pub fn CardTable.play(edit self, name: Str, card: Card) fails Refused {
         :must_follow_suit => "You must follow suit with a {position.trick[0].gust.name}."
       },
     }
+  }
+}
+
+// When the server is to play the next card, or none if that's left to a person.
+pub fn CardTable.due(self, pause: Duration) -> MonotonicTime? {
+  monarch = @monarchs[(try @game).board.turn()]
+  if monarch.is_computer { @turn_began + pause } else { none }
+}
+
+pub fn CardTable.play_for_seat(edit self) {
+  @play_card(@current().board.turn(), @current().computer_card()) catch refusal {
+    panic("a computer's card is always legal, but: {refusal}")
   }
 }
 
@@ -104,12 +134,12 @@ fn CardTable.begin_round(edit self) {
 fn CardTable.begin_turn(edit self) {
   position = @current().board
   if position.trick.is_empty() { @announce("\n{words.trick_heading(position, @names())}") }
-  name = @names()[position.turn()]
-  for other in @people() {
-    @tell(
-      other,
-      if other == name { words.prompt(@view_of(name), @names()) } else { "Waiting for {name}..." },
-    )
+  @turn_began = Clock.monotonic()
+  monarch = @monarchs[position.turn()]
+  if monarch.is_computer { return }
+  for name in @people() {
+    is_asked = name == monarch.name
+    @tell(name, if is_asked { @prompt(name) } else { "Waiting for {monarch.name}..." })
   }
 }
 
@@ -122,10 +152,13 @@ fn CardTable.end_round(edit self) {
 
   @announce(words.victory(@current().winners().map(seat => @names()[seat])))
   @game = none
+  @monarchs.retain(monarch => not monarch.is_computer)
   @announce(@roll_call())
 }
 
 fn CardTable.view_of(self, name: Str) -> View { @current().view(@seat_of(name)) }
+
+fn CardTable.prompt(self, name: Str) -> Text { words.prompt(@view_of(name), @names()) }
 
 fn CardTable.standings(self) -> Text {
   words.standings(@current().board, @current().scores(), @names())

@@ -31,10 +31,10 @@ pub fn parse(line: Str) -> Command? {
 
 pub const help = """
   Commands:
+    start        start a game, with computers in the empty seats
     open [3-5]   open a table with that many seats, or 4
     tables       list the tables that have a free seat
     join NAME    sit down at NAME's table
-    start        start the game at your table
     CARD         play a card, such as NNE2
     leave        leave your table
     quit         hang up

@@ -1,6 +1,7 @@
 // The state that all connections share. A change runs on a draft, so if it fails or panics, the
 // state stays as it was and the other connections carry on.
-import shared_state { SharedState, Table, Tx, Visitor }
+import shared_state { Queue, SharedState, Table, Tx, Visitor }
+import tasks
 import ./board { SeatCount }
 import ./card_table { CardTable, Refused }
 import ./command { Command }
@@ -8,12 +9,16 @@ import ./guests { Guests, Name }
 
 const max_tables_listed = 20
 
+pub const table_opened = tasks.Notify.new()
+pub const table_changed = tasks.Notify.new()  // derived by the table's id
+
 pub shared port Shared = SharedState<Lobby>
 
 pub type Lobby {
   pub guests: Guests = Guests(),
   tables: Table<Int, CardTable> = Table(),  // Each has at least one person.
   seating: Table<Text, Int> = Table(),      // the table of each seated guest, by their name's key
+  unwatched: Queue<Int> = Queue(),          // new tables, which the timekeeper has yet to pick up
   next_table: Int = 1,
 }
 
@@ -21,6 +26,7 @@ fn Lobby.visit_tables(edit self, edit visitor: Visitor) {
   @guests.visit(edit visitor)
   @tables.visit(edit visitor)
   @seating.visit(edit visitor)
+  @unwatched.visit(edit visitor)
 }
 
 pub fn new() -> SharedState<Lobby> { shared_state.new(Lobby {}, Lobby.visit_tables) }
@@ -46,7 +52,10 @@ pub fn Lobby.run(edit self, edit tx: Tx, name: Str, order: Command) fails Refuse
       id = @table_of(friend) else fail Refused { why: "Nobody of that name is at a table." }
       @join(edit tx, name, id)
     }
-    :start => @change_table(edit tx, @own_table(name), card_table => card_table.start(name))
+    :start => {
+      id = @table_of(name) else @open(edit tx, name, command.usual_seat_count)
+      @change_table(edit tx, id, card_table => card_table.start(name))
+    }
     :play(card) =>
       @change_table(edit tx, @own_table(name), card_table => card_table.play(name, card))
     :leave => {
@@ -54,6 +63,22 @@ pub fn Lobby.run(edit self, edit tx: Tx, name: Str, order: Command) fails Refuse
       @guests.tell(edit tx, name, "You leave the table.")
     }
     :quit => @guests.dismiss(edit tx, name, "Fair winds!")
+  }
+}
+
+pub fn Lobby.next_unwatched(edit self) -> Int? { @unwatched.pop_front() }
+
+// When the server next has to play a card at a table.
+pub type Alarm = at(MonotonicTime) | off | closed
+
+pub fn Lobby.alarm(self, id: Int, pause: Duration) -> Alarm {
+  card_table = @tables.get(id) else return :closed
+  :at(card_table.due(pause) else return :off)
+}
+
+pub fn Lobby.play_if_due(edit self, edit tx: Tx, id: Int, pause: Duration) {
+  if @alarm(id, pause) is :at(due) and due <= Clock.monotonic() {
+    @change_table(edit tx, id, card_table => card_table.play_for_seat())
   }
 }
 
@@ -78,6 +103,8 @@ fn Lobby.open(edit self, edit tx: Tx, name: Str, seat_count: SeatCount) -> Int f
   id = @next_table
   @next_table += 1
   @tables.put(id, CardTable(seat_count))
+  @unwatched.push_back(id)
+  tx.wake_all(table_opened)
   @join(edit tx, name, id)
   id
 }
@@ -100,4 +127,5 @@ fn Lobby.change_table<E>(edit self, edit tx: Tx, id: Int, change: fn(edit CardTa
   change(edit card_table)
   for message in card_table.take_mail() { @guests.tell(edit tx, message.to, message.lines) }
   if card_table.people().is_empty() { @tables.remove(id) }
+  tx.wake_all(table_changed.derive(id))
 }

@@ -5,14 +5,16 @@ import tasks
 import server/listener
 import ./lobby { Shared }
 import ./talk
+import ./timekeeper
 
 data Options is cli.Cli {
-  listen: net.Address,  // where players connect
+  listen: net.Address,      // where players connect
+  pause: Duration = 800ms,  // how long a computer waits before it plays
 }
 
 // The exit code is 2 for a bad option, and 1 for any other failure.
 fn main() {
-  Options { listen: address } = cli.read<Options>("weathervanes")
+  Options { listen: address, pause } = cli.read<Options>("weathervanes")
   with Shared = lobby.new() {
     has_listened = listener.serve(
       address.host,
@@ -21,6 +23,7 @@ fn main() {
       port => Console.line("listening on {address.line_with_port(port)}"),
       connection => talk.handle_connection(edit connection),
       talk.send_goodbye,
+      background: () => timekeeper.run(pause),
     )
     if not has_listened { tasks.quit(1) }
   }

@@ -217,3 +217,64 @@ test "a play is refused out of turn, from another's hand, or off suit" with scen
     expect send("Bob", "play {legal[0]}").starts_with("Bob plays {legal[0]}.")
   })
 }
+
+test "computers fill a table of any size, and get up when the game is over" with scenarios {
+  with_server(() => {
+    seat_count = each(3, 4, 5)
+    start_game(seat_count, ["Ann"])
+    transcript = play_to_end("Ann")
+    expect transcript.count("Your turn.") == 9 * seat_count
+    expect transcript.count(" plays ") == 9 * seat_count * seat_count
+    expect ending(transcript).contains("At the table: Ann (1 of {seat_count} seats).")
+    expect_no_peeking(transcript)
+  })
+}
+
+test "start opens a table if need be, and its computers play at a readable pace" with scenarios {
+  with_server(() => {
+    arrive(["Ann"])
+    opening = send("Ann", "start")
+    expect opening.contains("In order of play: Ann, King Boreas, Queen Zephyra, Sultan Simoom.")
+    expect send("Ann", offered(opening)[0]).count(" plays ") == 1
+    wait(800ms)
+    text = receive("Ann")
+    expect text.starts_with("King Boreas plays") and text.count(" plays ") == 1
+  })
+}
+
+test "a computer takes over from a player who leaves or is cut off, even on their turn"
+    with scenarios {
+  with_server(() => {
+    start_game(3, ["Ann", "Bob", "Cat"])
+    expect send("Ann", "leave").ends_with("You leave the table.\n")
+    close("Cat")
+    transcript = play_to_end("Bob")
+    expect transcript.count("Ann's regent plays") == 27
+    expect transcript.count("Cat's regent plays") == 27
+    expect ending(transcript).contains("At the table: Bob (1 of 3 seats).\nBob can type start")
+    expect receive("Ann") == ""
+  })
+}
+
+test "a newcomer who takes a departed player's name doesn't get their hand" with scenarios {
+  with_server(() => {
+    start_game(3, ["Ann", "Bob"])
+    close("Bob")
+    wait(1s)
+    arrive(["Bob"])
+    expect send("Bob", "join Ann") == "That table is in the middle of a game.\n"
+    _ = play_to_end("Ann")
+    expect receive("Bob") == ""
+  })
+}
+
+test "a shutdown doesn't wait for a game" with scenarios {
+  with_server(() => {
+    start_game(5, ["Ann"])
+    _ = send("Ann", offered(receive("Ann"))[0])
+    since = checkpoint()
+    send_sigterm()
+    expect since.exit_codes() == [0]
+    expect checkpoint().at - since.at < 1000
+  })
+}
