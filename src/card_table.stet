@@ -4,6 +4,9 @@ import ./cards { Card }
 import ./game { Game, Refusal }
 import ./words
 
+const turn_limit = 90s
+const turn_limit_after_miss = 15s  // so that someone who has wandered off doesn't cost 90 s a trick
+
 const computer_names: List<Text> = ["King Boreas", "Queen Zephyra", "Sultan Simoom", "Tsarina Bora"]
 
 pub data Message { to: Text, lines: Text }
@@ -11,7 +14,7 @@ pub data Message { to: Text, lines: Text }
 // Why a command can't be carried out, in words for the guest who gave it.
 pub data Refused { why: Text }
 
-type Monarch { name: Text, is_computer: Bool = false }
+type Monarch { name: Text, is_computer: Bool = false, missed_last_turn: Bool = false }
 
 pub type CardTable {
   seat_count: SeatCount,
@@ -81,12 +84,17 @@ fn CardTable.roll_call(self) -> Text {
 pub fn CardTable.start(edit self, name: Str) fails Refused {
   if @game is not none { fail Refused { why: "The game has already started." } }
   if name != @host() { fail Refused { why: "Only {@host()} can start the game." } }
+  for edit monarch in @monarchs { monarch.missed_last_turn = false }
   for computer in computer_names.first_items(@seat_count - @monarchs.size) {
     @monarchs.push(Monarch { name: computer, is_computer: true })
   }
 
   @game = Game(@seat_count, cards.shuffled_deck())
   @announce("The hooks are lowered. In order of play: {@names().join(", ")}.")
+  if @people().size > 1 {
+    @announce("You each have {turn_limit.seconds()} seconds for a turn.")
+  }
+
   @begin_round()
 }
 
@@ -102,16 +110,31 @@ pub fn CardTable.play(edit self, name: Str, card: Card) fails Refused {
       },
     }
   }
+
+  @monarchs[@seat_of(name)].missed_last_turn = false
 }
 
 // When the server is to play the next card, or none if that's left to a person.
 pub fn CardTable.due(self, pause: Duration) -> MonotonicTime? {
   monarch = @monarchs[(try @game).board.turn()]
-  if monarch.is_computer { @turn_began + pause } else { none }
+  if monarch.is_computer { return @turn_began + pause }
+  if @people().size == 1 { return none }  // Nobody else is waiting.
+  @turn_began + if monarch.missed_last_turn { turn_limit_after_miss } else { turn_limit }
 }
 
 pub fn CardTable.play_for_seat(edit self) {
-  @play_card(@current().board.turn(), @current().computer_card()) catch refusal {
+  seat = @current().board.turn()
+  monarch = @monarchs[seat]
+  if not monarch.is_computer {
+    @monarchs[seat].missed_last_turn = true
+    @announce("{monarch.name} is out of time, so a computer picks their card.")
+    @tell(
+      monarch.name,
+      "Until you play a card yourself, you get {turn_limit_after_miss.seconds()} seconds a turn.",
+    )
+  }
+
+  @play_card(seat, @current().computer_card()) catch refusal {
     panic("a computer's card is always legal, but: {refusal}")
   }
 }

@@ -278,3 +278,71 @@ test "a shutdown doesn't wait for a game" with scenarios {
     expect checkpoint().at - since.at < 1000
   })
 }
+
+test "a silent player gets 90 seconds, whatever else they type, and then a card is played for them"
+    with scenarios {
+  with_server(() => {
+    start_game(3, ["Ann", "Bob"])
+    _ = receive("Bob")
+    wait(85s)
+    _ = send("Ann", "help")
+    expect receive("Bob") == ""
+    wait(5s)
+    expect receive("Bob")
+      .starts_with("Ann is out of time, so a computer picks their card.\nAnn plays")
+  })
+}
+
+test "a player who never reads or writes costs the others only 15 seconds a trick" with scenarios {
+  with_server(() => {
+    start_game(3, ["Ann", "Bob"])
+    since = checkpoint()
+    expect play_to_end("Bob").count("Ann is out of time") == 27
+    expect Duration.from_ms(checkpoint().at - since.at) < 90s + 15s * 26 + 1m
+  })
+}
+
+test "playing a card wins back the full time" with scenarios {
+  with_server(() => {
+    start_game(3, ["Ann", "Bob"])
+    _ = receive("Ann")
+    wait(91s)
+    _ = receive("Ann")
+    _ = send("Ann", offered(next_prompt("Ann", other: "Bob"))[0])
+    _ = next_prompt("Ann", other: "Bob")
+    wait(80s)
+    expect receive("Ann") == ""
+  })
+}
+
+// Plays for `other` until it's this guest's turn.
+fn next_prompt(name: Str, other: Str) -> Text {
+  for _ in 0..100 {
+    text = receive(other)
+    if text.contains("Your turn.") { _ = write_bytes(other, "{offered(text)[0]}\n", 0s) }
+    own = receive(name)
+    if own.contains("Your turn.") { return own }
+  }
+
+  panic("the turn never came")
+}
+
+test "someone who plays only computers can take their time" with scenarios {
+  with_server(() => {
+    start_game(3, ["Ann"])
+    _ = receive("Ann")
+    wait(20m)
+    expect receive("Ann") == ""
+  })
+}
+
+test "a card that arrives as time runs out isn't played twice" with scenarios {
+  with_server(() => {
+    start_game(3, ["Ann", "Bob"])
+    began = checkpoint()
+    card = offered(receive("Ann"))[0]
+    wait(90s - Duration.from_ms(checkpoint().at - began.at + each(-1, 0, 1)))
+    _ = simulate(only: [], () => send("Ann", card))
+    expect receive("Bob").count("Ann plays") == 1
+  })
+}
