@@ -114,6 +114,22 @@ pub fn CardTable.play(edit self, name: Str, card: Card) fails Refused {
   @monarchs[@seat_of(name)].missed_last_turn = false
 }
 
+pub fn CardTable.look(self, name: Str) -> Text {
+  playing = @game else return @roll_call()
+  own = if @is_turn_of(name) {
+    @prompt(name)
+  } else {
+    "{words.hand(@view_of(name).hand)}\n{@waiting_line()}"
+  }
+
+  [
+    "Round {playing.round} of {@seat_count}. Scores, if the chains hold:",
+    @standings(),
+    words.scene(playing.board, @names()),
+    own,
+  ].join("\n")
+}
+
 // When the server is to play the next card, or none if that's left to a person.
 pub fn CardTable.due(self, pause: Duration) -> MonotonicTime? {
   monarch = @monarchs[(try @game).board.turn()]
@@ -158,11 +174,9 @@ fn CardTable.begin_turn(edit self) {
   position = @current().board
   if position.trick.is_empty() { @announce("\n{words.trick_heading(position, @names())}") }
   @turn_began = Clock.monotonic()
-  monarch = @monarchs[position.turn()]
-  if monarch.is_computer { return }
+  if @monarchs[position.turn()].is_computer { return }
   for name in @people() {
-    is_asked = name == monarch.name
-    @tell(name, if is_asked { @prompt(name) } else { "Waiting for {monarch.name}..." })
+    @tell(name, if @is_turn_of(name) { @prompt(name) } else { @waiting_line() })
   }
 }
 
@@ -178,6 +192,10 @@ fn CardTable.end_round(edit self) {
   @monarchs.retain(monarch => not monarch.is_computer)
   @announce(@roll_call())
 }
+
+fn CardTable.is_turn_of(self, name: Str) -> Bool { @seat_of(name) == @current().board.turn() }
+
+fn CardTable.waiting_line(self) -> Text { "Waiting for {@names()[@current().board.turn()]}..." }
 
 fn CardTable.view_of(self, name: Str) -> View { @current().view(@seat_of(name)) }
 

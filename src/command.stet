@@ -6,6 +6,8 @@ pub const usual_seat_count: SeatCount = 4
 
 pub type Command =
   | help
+  | rules
+  | look
   | tables
   | open(SeatCount)
   | join(name: Text)
@@ -17,6 +19,8 @@ pub type Command =
 pub fn parse(line: Str) -> Command? {
   match line.lower_ascii().words().list() {
     [] | ["help"] => :help
+    ["rules"] => :rules
+    ["look"] => :look
     ["tables"] => :tables
     ["open"] => :open(usual_seat_count)
     ["open", seats] => :open(try SeatCount.of(try seats.parse_digits(10)))
@@ -36,7 +40,9 @@ pub const help = """
     tables       list the tables that have a free seat
     join NAME    sit down at NAME's table
     CARD         play a card, such as NNE2
+    look         show the wind, the trick, the scores and your hand
     leave        leave your table
+    rules        explain the game
     quit         hang up
   """
 

@@ -6,6 +6,7 @@ import ./board { SeatCount }
 import ./card_table { CardTable, Refused }
 import ./command { Command }
 import ./guests { Guests, Name }
+import ./words
 
 const max_tables_listed = 20
 
@@ -46,6 +47,8 @@ pub fn Lobby.depart(edit self, edit tx: Tx, name: Str) {
 pub fn Lobby.run(edit self, edit tx: Tx, name: Str, order: Command) fails Refused {
   match order {
     :help => @guests.tell(edit tx, name, command.help)
+    :rules => @guests.tell(edit tx, name, words.rules())
+    :look => @guests.tell(edit tx, name, @tables.at(@own_table(name)).look(name))
     :tables => @guests.tell(edit tx, name, @listing())
     :open(seat_count) => _ = @open(edit tx, name, seat_count)
     :join(friend) => {

@@ -346,3 +346,21 @@ test "a card that arrives as time runs out isn't played twice" with scenarios {
     expect receive("Bob").count("Ann plays") == 1
   })
 }
+
+test "look shows the trick and only your own hand, and rules works anywhere" with scenarios {
+  with_server(() => {
+    start_game(3, ["Ann", "Bob", "Cat"])
+    card = offered(receive("Ann"))[0]
+    _ = send("Ann", card)
+    dealt = cards_in(receive("Cat"))[..9]
+    seen = send("Cat", "look")
+    expect seen.contains("  Ann played {card}.\n") and seen.ends_with("Waiting for Bob...\n")
+    expect cards_in(seen) == cards_in(card) + dealt
+    prompt = receive("Bob")
+    expect offered(send("Bob", "look")) == offered(prompt)
+
+    arrive(["Dan"])
+    expect send("Dan", "rules").contains("Follow suit if you can.")
+    expect send("Dan", "open\nlook").count("At the table: Dan (1 of 4 seats).") == 2
+  })
+}

@@ -3,8 +3,38 @@
 import ./board { Board, View, hand_size }
 import ./cards { Card, Gust }
 import ./chain { Chain }
-import ./compass { distance }
+import ./compass { Point, distance }
 import ./trick
+
+const rules_text: Str = embed "rules.txt"
+
+const rose = """
+            NNW   N   NNE
+        NW                 NE
+     WNW                     ENE
+     W            +            E
+     WSW                     ESE
+        SW                 SE
+            SSW   S   SSE
+  """
+
+pub fn rules() -> Text { "{rules_text}\n{rose}" }
+
+// Draws the compass, with the wind in brackets.
+fn rose_with(wind: Point) -> Text {
+  marked = rose.lines().map(line => "{line} ".replace(" {wind.label()} ", "[{wind.label()}]"))
+  marked.map(line => line.trim_end()).join("\n")
+}
+
+// The wind and the trick so far.
+pub fn scene(position: Board, names: [Text]) -> Text {
+  var text = "{rose_with(position.wind)}\n{trick_heading(position, names)}"
+  for at, card in position.trick {
+    text.add("\n  {names[position.seat_at(at)]} played {card.label()}.")
+  }
+
+  text
+}
 
 pub fn hand(held: [Card]) -> Text {
   if held.is_empty() { return "Your hand is empty." }

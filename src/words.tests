@@ -40,3 +40,9 @@ test "a prompt lists only the legal cards, with what each would do" {
 }
 
 expect victory(["Ann", "Cat"]) == "== Game over. Ann and Cat share the win! =="
+
+test "the rose marks the wind, and nothing else" (wind: Point) {
+  expect rose_with(wind).count("[") == 1 and rose_with(wind).contains("[{wind.label()}]")
+}
+
+expect rose_with(:ene).lines()[2] == "   WNW                    [ENE]"
