@@ -87,7 +87,11 @@ pub fn prompt(view: View, names: [Text]) -> Text {
 
 fn outlook(view: View, card: Card, names: [Text]) -> Text {
   wind = card.swing(view.board.wind)
-  if view.board.trick.is_empty() { return "{distance(card.point, wind)} away" }
+  if view.board.trick.is_empty() {
+    gap = distance(card.point, wind)
+    return if gap == 0 { "dead on" } else { "{gap.with_noun("point", "points")} off the wind" }
+  }
+
   ahead = view.board.ahead_after(card)
   is_final = view.board.is_last_card()
   standing = if ahead == view.seat {
@@ -106,7 +110,7 @@ pub fn standings(position: Board, scores: [Int], names: [Text]) -> Text {
   lines = List.filled_by(names.size, seat => {
     hanging = position.chains[seat]
     total = "{scores[seat]}".pad_start(3)
-    "  {names[seat].pad_end(width)} {total}   (+{hanging.score()}: {chain(hanging)})"
+    "  {names[seat].pad_end(width)} {total}   chain: {chain(hanging)}, worth {hanging.score()}"
   })
 
   lines.join("\n")

@@ -36,7 +36,19 @@ test "a prompt lists only the legal cards, with what each would do" {
     "  ENE1  wind to ENE  you're closest",
     "Your turn. You have no breezes, so play any card.",
   ]
-  expect asked("", "S3")[2..] == ["  S3    wind to ENE  5 away", "Your turn. Lead any card."]
+  expect asked("", "NE2 S3")[2..] == [
+    "  NE2   wind to NE   dead on",
+    "  S3    wind to ENE  5 points off the wind",
+    "Your turn. Lead any card.",
+  ]
+}
+
+test "the standings line up each seat's total with its chain" {
+  expect standings(board.played("E2 S2 N2"), [12, 4, 0], ["Ann", "Robert", "Cat"]).lines() == [
+    "  Ann     12   chain: bare, worth 0",
+    "  Robert   4   chain: NE, worth 1",
+    "  Cat      0   chain: bare, worth 0",
+  ]
 }
 
 expect victory(["Ann", "Cat"]) == "== Game over. Ann and Cat share the win! =="
