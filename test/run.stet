@@ -1,21 +1,71 @@
-// Tries the built server on real sockets. PROGRAM has its path, and PORT has a free port.
+// Tries the built server on real sockets: 300 people play whole games at once, at tables of five.
+// PROGRAM has the server's path, and PORT has a free port.
 import exec
 import net
 import settings
-import server/listener
+import tasks
+import server/listener { Connection }
+
+const table_count = 100
+const people_per_table = 3
 
 fn main() {
   program = Env.get("PROGRAM") else panic("PROGRAM isn't set")
   port = settings.port("PORT") else panic("PORT isn't set")
-  command = exec.any_program(program, ["--listen", "127.0.0.1:{port}"])
+  command = exec.any_program(program, ["--listen", "127.0.0.1:{port}", "--pause", "0s"])
   :started(server) = exec.start(command, exec.Start { output: :pipe, error: :inherit })
     else panic("the server didn't start")
   if Exec.stream(server, :output)?.next() is none { panic("the server didn't start") }
 
-  socket = net.connect("127.0.0.1", port)
-  var connection = listener.wrap_outgoing(socket.id(), 30s)
-  connection.send("Ann\n")
-  while not connection.read_line(256).starts_with("Welcome to the cloud, Ann.") {}
+  _ = tasks.map_index(table_count, number => {
+    results = tasks.map_index(people_per_table, seat => play(port, number, seat))
+    if results.any(result => result != results[0]) { panic("a table disagrees on who won") }
+  })
 
   if exec.stop(server, :term, 10s) is not :exited(0) { panic("the server didn't stop cleanly") }
 }
+
+// Plays the first card on offer at each turn, and returns the line that names the winner.
+fn play(port: net.Port, number: Int, seat: Int) -> Text {
+  socket = net.connect("127.0.0.1", port)
+  var connection = listener.wrap_outgoing(socket.id(), 60s)
+  connection.send("table{number}seat{seat}\n")
+  if seat == 0 { host(edit connection) } else { join(edit connection, "table{number}seat0") }
+
+  var offered = List<Text>(), turns = 0
+  loop {
+    line = read_line(edit connection)
+    if line.words().list() is [card, "wind", "to", ..] { offered.push(card) }
+    if line.starts_with("Your turn.") {
+      connection.send("{offered[0]}\n")
+      offered.clear()
+      turns += 1
+    }
+
+    if line.starts_with("== Game over.") {
+      if turns != 45 { panic("a player had {turns} turns") }
+      return line
+    }
+  }
+}
+
+fn host(edit connection: Connection) {
+  connection.send("open 5\n")
+  while not read_line(edit connection).contains("({people_per_table} of 5 seats)") {}
+  connection.send("start\n")
+}
+
+// The host may not have opened the table yet.
+fn join(edit connection: Connection, friend: Str) {
+  connection.send("join {friend}\n")
+  loop {
+    line = read_line(edit connection)
+    if line.contains("sits down") { return }
+    if line.starts_with("Nobody of that name") {
+      _ = tasks.sleep(10ms)
+      connection.send("join {friend}\n")
+    }
+  }
+}
+
+fn read_line(edit connection: Connection) -> Text { connection.read_line(256).utf8_lossy() }
