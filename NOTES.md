@@ -19,3 +19,23 @@
 4. Nobody sees my hand. A computer chooses from only what a person in its seat could see.
 5. My chain loses vanes only when a vane that I win tangles it, and I score for what's left on it.
 6. Nobody can hold up my game by leaving, going silent or not reading.
+
+## Other rules
+- A name is 1 to 16 ASCII letters or digits, and is held until its connection ends. Case doesn't tell
+  names apart, and `quit` isn't one. There are no accounts.
+- Anyone may join a table that has a free seat and no game under way. `tables` lists the oldest 20.
+- The host is whoever has sat there longest, and only the host starts a game, even at a full table.
+- People play in the order in which they sat down, and then the computers. The host leads the first
+  round, and the next seat leads each later one.
+- A game starts in a north wind, which then carries over between tricks and rounds.
+- The cards that aren't dealt stay unseen, and each round has a new shuffle.
+- With two or more people at a table, a turn lasts 90 seconds, and then a computer picks the card.
+  After such a miss it lasts 15 seconds, until that person plays a card. Someone alone has no limit.
+- A computer takes over from a person who leaves or is cut off, for the rest of the game. They can't
+  return to the seat, since a name doesn't show that it's the same person.
+- After a game, the computers get up and the people stay seated. A table closes when its last person
+  leaves.
+- A guest is disconnected after 60 silent seconds before giving a name, after 30 silent minutes once
+  they have one, or when 64 KB of text is waiting for them or they've stopped reading for 60 seconds.
+- A line may have 256 bytes. A longer one is ignored, but ends the connection if it's meant as a name.
+- A shutdown ends every game at once.
