@@ -48,6 +48,7 @@ pub fn Board.ahead_after(self, card: Card) -> Size {
 pub fn Board.after(take self, card: Card) -> Board {
   require not @is_round_over()
   claim result.wind == card.swing(@wind) and result.chains.size == @chains.size
+  claim result.trick.is_empty() == (@trick.size + 1 == @chains.size)
   claim if not @is_last_card() {
     result.trick == @trick + [card] and result.leader == @leader and result.chains == @chains
   }

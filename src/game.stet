@@ -27,6 +27,9 @@ pub type Refusal = not_your_turn | not_in_hand | must_follow_suit
 
 // `deck` is all of the cards, shuffled.
 pub fn Game.new(seat_count: SeatCount, deck: [Card]) -> Game {
+  claim result.banked.all(score => score == 0)
+  claim result.board.chains.all(chain => chain.vanes.is_empty())
+
   Game {
     hands: deal(seat_count, deck),
     banked: List.filled(seat_count, 0),
