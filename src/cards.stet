@@ -8,6 +8,8 @@ pub table Gust | strength: Int | plural: Str {
   gale         | 3             | "gales"
 }
 
+claim Gust.puff.strength == 1 and Gust.breeze.strength == 2 and Gust.gale.strength == 3
+
 pub data Card { point: Point, gust: Gust }
 
 // Every card once, in the order in which a hand is shown.
@@ -27,6 +29,14 @@ pub fn Card.swing(self, wind: Point) -> Point {
   claim if distance(wind, @point) >= @gust.strength {
     distance(result, @point) == distance(wind, @point) - @gust.strength
   }
+
+  // A swing that overshoots passes over the card's point, and ends beyond it.
+  claim if distance(wind, @point) < @gust.strength {
+    distance(result, @point) == @gust.strength - distance(wind, @point)
+  }
+
+  // Dead on or dead opposite, it goes clockwise, which is the order of the points.
+  claim if distance(wind, @point) is 0 | 8 { Int(result) == (Int(wind) + @gust.strength) % 16 }
 
   is_clockwise = wind.clockwise_to(@point) <= 8
   wind.turned(if is_clockwise { @gust.strength } else { -@gust.strength })

@@ -21,5 +21,9 @@ pub fn Point.turned(self, points: Int) -> Point { Point.all[(Int(self) + points)
 expect distance(:nnw, :nne) == 2
 expect distance(:e, :w) == 8
 expect distance(:sw, :sw) == 0
+
+expect Point.all.map(point => point.label()).join(" ")
+  == "N NNE NE ENE E ESE SE SSE S SSW SW WSW W WNW NW NNW"
+
 expect Point.nnw.turned(3) == :ne
 expect Point.n.turned(-1) == :nnw
