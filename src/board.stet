@@ -22,6 +22,8 @@ pub type Board {
 
 pub fn Board.new(seat_count: SeatCount, leader: Size, wind: Point) -> Board {
   require leader < seat_count
+  claim result.leader == leader and result.wind == wind and result.tricks_left == 9
+  claim result.trick.is_empty() and result.spent.is_empty()
 
   Board { wind, leader, chains: List.filled(seat_count, Chain {}) }
 }
@@ -57,6 +59,10 @@ pub fn Board.after(take self, card: Card) -> Board {
     position = (result.leader - @leader).floor_mod(@chains.size)
     is_closest(@trick + [card], result.wind, position) and result.trick.is_empty()
   }
+
+  // The cards stay face up, and a trick counts once it's complete.
+  claim result.spent + result.trick == @spent + @trick + [card]
+  claim result.tricks_left == @tricks_left - if result.trick.is_empty() { 1 } else { 0 }
 
   // Only the winner's chain changes.
   claim if @is_last_card() {

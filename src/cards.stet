@@ -15,6 +15,10 @@ pub data Card { point: Point, gust: Gust }
 // Every card once, in the order in which a hand is shown.
 pub const deck: List<Card> = Gust.all.flat_map(gust => Point.all.map(point => Card { point, gust }))
 
+pub spec fn is_whole_deck(cards: [Card]) -> Bool {
+  cards.size == 48 and every card: Card { cards.count_of(card) == 1 }
+}
+
 // A card is written as its point and its gust's strength, as in NNE2.
 pub fn Card.label(self) -> Text { "{@point.label()}{@gust.strength}" }
 
@@ -44,6 +48,8 @@ pub fn Card.swing(self, wind: Point) -> Point {
 
 // The order comes straight from the system's randomness, so that no deal gives away another.
 pub fn shuffled_deck() -> List<Card> {
+  claim is_whole_deck(result)
+
   var cards = copy deck
   for at in reverse 1..cards.size { cards.swap(at, Random.below(at + 1)) }
   cards

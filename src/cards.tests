@@ -37,3 +37,15 @@ test "a shuffle keeps every card, and can put any of them on top" {
 
   expect tops.size == 48
 }
+
+// In a fair shuffle, this chi-square statistic averages about 2,260, give or take 70. One that
+// swaps each card with any place at all, or never leaves a card where it was, scores over 10,000.
+test "a shuffle puts every card in every place about equally often" {
+  var counts = Map<(Card, Int), Int>()
+  for _ in 0..48 * 200 {
+    for place, card in shuffled_deck() { counts.increment((card, place)) }
+  }
+
+  expect counts.size == 48 * 48
+  expect counts.values().sum(count => (count - 200).pow(2)) / 200 < 2700
+}

@@ -1,7 +1,7 @@
 // A whole game: the hands, the rounds and the scores. The hands are private to this module, and
 // leave it only in a seat's View.
 import ./board { Board, SeatCount, View, hand_size }
-import ./cards { Card }
+import ./cards { Card, is_whole_deck }
 import ./computer
 import ./trick { may_play, revokes }
 
@@ -17,6 +17,10 @@ pub type Game {
   claim every seat, hand in @hands {
     hand.size == @board.tricks_left - if has_played(@board, seat) { 1 } else { 0 }
   }
+  // No card is in two places, so none can be played twice in a round.
+  claim every card: Card {
+    @hands.sum(hand => hand.count_of(card)) + (@board.spent + @board.trick).count_of(card) <= 1
+  }
 
 spec fn has_played(board: Board, seat: Int) -> Bool {
   position = seat - board.leader + if seat < board.leader { board.chains.size } else { 0 }
@@ -27,6 +31,10 @@ pub type Refusal = not_your_turn | not_in_hand | must_follow_suit
 
 // `deck` is all of the cards, shuffled.
 pub fn Game.new(seat_count: SeatCount, deck: [Card]) -> Game {
+  proved require is_whole_deck(deck)
+  claim result.hands.size == seat_count and is_dealt_from(deck, result.hands)
+  claim result.round == 1 and result.board.leader == 0 and result.board.wind == :n
+  claim result.board.tricks_left == 9 and result.board.trick.is_empty()
   claim result.banked.all(score => score == 0)
   claim result.board.chains.all(chain => chain.vanes.is_empty())
 
@@ -42,6 +50,10 @@ pub fn Game.new(seat_count: SeatCount, deck: [Card]) -> Game {
 fn deal(seat_count: SeatCount, deck: [Card]) -> List<List<Card>> {
   require deck.size >= seat_count * hand_size
   claim result.size == seat_count and every hand in result { hand.size == hand_size }
+  claim is_dealt_from(deck, result)
+  claim every card: Card {
+    result.sum(hand => hand.count_of(card)) <= deck.count_of(card)
+  }
 
   List.filled_by(seat_count, seat => {
     deck[seat * hand_size..(seat + 1) * hand_size].sorted_by(
@@ -50,7 +62,17 @@ fn deal(seat_count: SeatCount, deck: [Card]) -> List<List<Card>> {
   })
 }
 
-pub fn Game.view(self, seat: Size) -> View { View { seat, hand: @hands[seat], board: @board } }
+// Each seat in turn has the next nine cards of the deck.
+spec fn is_dealt_from(deck: [Card], hands: [List<Card>]) -> Bool {
+  9 * hands.size <= deck.size
+    and every seat, hand in hands { is_permutation(hand, deck[9 * seat..9 * seat + 9]) }
+}
+
+pub fn Game.view(self, seat: Size) -> View {
+  claim result.seat == seat and result.hand == @hands[seat] and result.board == @board
+
+  View { seat, hand: @hands[seat], board: @board }
+}
 
 // The card that a computer would play for the seat whose turn it is.
 pub fn Game.computer_card(self) -> Card {
@@ -110,6 +132,10 @@ pub fn Game.is_last_round(self) -> Bool { @round == @board.seat_count() }
 // Hauls up the chains and deals again. The wind stays where it was.
 pub fn Game.next_round(edit self, deck: [Card]) {
   require @board.is_round_over() and not @is_last_round()
+  proved require is_whole_deck(deck)
+  claim @hands.size == (old @hands).size and is_dealt_from(deck, @hands)
+  claim @round == old @round + 1 and @board.leader == old @round and @board.wind == old @board.wind
+  claim @board.tricks_left == 9 and @board.trick.is_empty()
 
   // Nobody gains or loses a point between rounds.
   claim @banked == (old self).scores() and @board.chains.all(chain => chain.vanes.is_empty())
@@ -124,11 +150,20 @@ pub fn Game.next_round(edit self, deck: [Card]) {
 
 // The seats with the highest score, who share the win if there are several.
 pub fn Game.winners(self) -> List<Size> {
+  claim every seat in result { seat < @banked.size }
+  claim every seat, score in @scores() {
+    result.has(seat) == every other in @scores() { other <= score }
+  }
+
+  // Somebody always wins, and nobody is named twice.
+  claim not result.is_empty() and result.all_distinct(seat => seat)
+
   scores = @scores()
   var winners = List<Size>()
   for seat, score in scores {
     if scores.all(other => other <= score) { winners.push(seat) }
   }
 
+  prove scores.find_max_by(score => score) is some(best) and winners.has(best)
   winners
 }
