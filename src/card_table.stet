@@ -23,6 +23,20 @@ pub type CardTable {
   turn_began: MonotonicTime,
   mail: List<Message> = [],  // what the lobby has yet to deliver
 }
+  // A card is played only by its holder or for them, and only one at a time.
+  claim every pub method except [play, play_for_seat] { Game.play never called }
+  claim every pub method { Game.play.calls.size <= 1 }
+  // Each deal comes from a shuffle of its own.
+  claim every pub method {
+    before Game.new(_, deck) {
+      last cards.shuffled_deck returned shuffled and deck == shuffled
+    }
+  }
+  claim every pub method {
+    before Game.next_round(_, deck) {
+      last cards.shuffled_deck returned shuffled and deck == shuffled
+    }
+  }
 
 pub fn CardTable.new(seat_count: SeatCount) -> CardTable {
   CardTable { seat_count, turn_began: Clock.monotonic() }
@@ -35,7 +49,12 @@ pub fn CardTable.people(self) -> List<Text> {
   @monarchs.filter(monarch => not monarch.is_computer).map(monarch => monarch.name)
 }
 
-fn CardTable.names(self) -> List<Text> { @monarchs.map(monarch => monarch.name) }
+fn CardTable.names(self) -> List<Text> {
+  claim result.size == @monarchs.size
+    and every seat, name in result { name == @monarchs[seat].name }
+
+  @monarchs.map(monarch => monarch.name)
+}
 
 pub fn CardTable.has_room(self) -> Bool { @monarchs.size < @seat_count }
 
@@ -99,6 +118,14 @@ pub fn CardTable.start(edit self, name: Str) fails Refused {
 }
 
 pub fn CardTable.play(edit self, name: Str, card: Card) fails Refused {
+  // It's the card that they named, played from their own seat.
+  claim before Game.play(game, seat, played) {
+    game == old @game
+      and played == card
+      and seat < (old @monarchs).size
+      and (old @monarchs)[seat].name == name
+  }
+
   if @game is none { fail Refused { why: "The game hasn't started." } }
   @play_card(@seat_of(name), card) catch refusal {
     position = @current().board
@@ -139,6 +166,13 @@ pub fn CardTable.due(self, pause: Duration) -> MonotonicTime? {
 }
 
 pub fn CardTable.play_for_seat(edit self) {
+  // It plays the computer's card, which depends on no other hand (`other_hands_are_hidden`).
+  claim before Game.play(game, _, card) {
+    game == old @game and not game.board.is_round_over() and card == game.computer_card()
+  }
+
+  claim Game.play returned _
+
   seat = @current().board.turn()
   monarch = @monarchs[seat]
   if not monarch.is_computer {
@@ -181,6 +215,16 @@ fn CardTable.begin_turn(edit self) {
 }
 
 fn CardTable.end_round(edit self) {
+  // The game ends after its last round, and those who sit in the winning seats are named.
+  claim old @game is some(ended) and (words.victory called) == ended.is_last_round()
+  claim before words.victory(named) {
+    old @game is some(ended)
+      and named.size == ended.winners().size
+      and every at, seat in ended.winners() {
+        seat < (old @monarchs).size and named[at] == (old @monarchs)[seat].name
+      }
+  }
+
   @announce("\nThe chains are hauled up. Scores:\n{@standings()}")
   if not @current().is_last_round() {
     @current().next_round(cards.shuffled_deck())
@@ -202,5 +246,9 @@ fn CardTable.view_of(self, name: Str) -> View { @current().view(@seat_of(name)) 
 fn CardTable.prompt(self, name: Str) -> Text { words.prompt(@view_of(name), @names()) }
 
 fn CardTable.standings(self) -> Text {
+  // Scores, chains and names are all listed by seat.
+  claim @game is some(playing)
+    and result == words.standings(playing.board, playing.scores(), @names())
+
   words.standings(@current().board, @current().scores(), @names())
 }
