@@ -37,6 +37,8 @@ pub fn Board.turn(self) -> Size { @seat_at(@trick.size) }
 
 pub fn Board.is_round_over(self) -> Bool { @tricks_left == 0 }
 
+pub fn Board.is_newly_dealt(self) -> Bool { @tricks_left == hand_size and @trick.is_empty() }
+
 // Whether the next card completes the trick.
 pub fn Board.is_last_card(self) -> Bool { @trick.size + 1 == @chains.size }
 

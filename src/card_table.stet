@@ -1,24 +1,20 @@
-// One table: who sits there, the game that they're playing, and what each of them is told.
-import ./board { SeatCount, View }
+// One table: who sits there, the game that they're playing, and the mail that's waiting for them.
+part privacy
+
+import ./board { Board, SeatCount }
 import ./cards { Card }
-import ./game { Game, Refusal }
-import ./words
+import ./game { Game }
+import ./mail { Message }
+import ./seats { Monarch, Seats }
 
 const turn_limit = 90s
 const turn_limit_after_miss = 15s  // so that someone who has wandered off doesn't cost 90 s a trick
 
-const computer_names: List<Text> = ["King Boreas", "Queen Zephyra", "Sultan Simoom", "Tsarina Bora"]
-
-pub data Message { to: Text, lines: Text }
-
 // Why a command can't be carried out, in words for the guest who gave it.
 pub data Refused { why: Text }
 
-type Monarch { name: Text, is_computer: Bool = false, missed_last_turn: Bool = false }
-
 pub type CardTable {
-  seat_count: SeatCount,
-  monarchs: List<Monarch> = [],  // by seat
+  pub readonly seats: Seats,
   game: Game? = none,
   turn_began: MonotonicTime,
   mail: List<Message> = [],  // what the lobby has yet to deliver
@@ -39,82 +35,50 @@ pub type CardTable {
   }
 
 pub fn CardTable.new(seat_count: SeatCount) -> CardTable {
-  CardTable { seat_count, turn_began: Clock.monotonic() }
+  CardTable { seats: Seats { count: seat_count }, turn_began: Clock.monotonic() }
 }
 
 pub fn CardTable.take_mail(edit self) -> List<Message> { replace(edit @mail, []) }
 
-// In the order in which they sat down. The first is the host.
-pub fn CardTable.people(self) -> List<Text> {
-  @monarchs.filter(monarch => not monarch.is_computer).map(monarch => monarch.name)
-}
-
-fn CardTable.names(self) -> List<Text> {
-  claim result.size == @monarchs.size
-    and every seat, name in result { name == @monarchs[seat].name }
-
-  @monarchs.map(monarch => monarch.name)
-}
-
-pub fn CardTable.has_room(self) -> Bool { @monarchs.size < @seat_count }
-
-pub fn CardTable.summary(self) -> Text {
-  "{@people().join(", ")} ({@monarchs.size} of {@seat_count} seats)"
-}
-
-fn CardTable.seat_of(self, name: Str) -> Size {
-  @monarchs.find_where(monarch => monarch.name == name) else panic("the lobby seated them here")
-}
-
-fn CardTable.tell(edit self, name: Str, lines: Str) { @mail.push(Message { to: name, lines }) }
-
-fn CardTable.announce(edit self, lines: Str) {
-  for name in @people() { @tell(name, lines) }
-}
+fn CardTable.announce(edit self, lines: Str) { @mail.append(mail.to_all(@seats, lines)) }
 
 pub fn CardTable.join(edit self, name: Str) fails Refused {
   if @game is not none {
     fail Refused { why: "That table is in the middle of a game." }
   }
 
-  if not @has_room() { fail Refused { why: "That table is full." } }
-  @monarchs.push(Monarch { name })
-  @announce("{name} sits down. {@roll_call()}")
+  if not @seats.has_room() { fail Refused { why: "That table is full." } }
+  @seats.monarchs.push(Monarch { name })
+  @announce("{name} sits down. {@seats.roll_call()}")
 }
 
 pub fn CardTable.leave(edit self, name: Str) {
-  seat = @seat_of(name)
+  seat = @seats.seat_of(name)
   if @game is not none {
-    @monarchs[seat] = Monarch { name: "{name}'s regent", is_computer: true }
-    return @announce("{name} leaves. A computer takes over as {@monarchs[seat].name}.")
+    @seats.monarchs[seat] = Monarch { name: "{name}'s regent", is_computer: true }
+    return @announce("{name} leaves. A computer takes over as {@seats.monarchs[seat].name}.")
   }
 
-  _ = @monarchs.remove(seat)
-  if not @people().is_empty() { @announce("{name} leaves. {@roll_call()}") }
-}
-
-fn CardTable.host(self) -> Text { @people()[0] }
-
-fn CardTable.roll_call(self) -> Text {
-  hint = if @has_room() { ", and computers will take the empty seats" } else { "" }
-  "At the table: {@summary()}.\n{@host()} can type start{hint}."
+  _ = @seats.monarchs.remove(seat)
+  if not @seats.people().is_empty() { @announce("{name} leaves. {@seats.roll_call()}") }
 }
 
 pub fn CardTable.start(edit self, name: Str) fails Refused {
   if @game is not none { fail Refused { why: "The game has already started." } }
-  if name != @host() { fail Refused { why: "Only {@host()} can start the game." } }
-  for edit monarch in @monarchs { monarch.missed_last_turn = false }
-  for computer in computer_names.first_items(@seat_count - @monarchs.size) {
-    @monarchs.push(Monarch { name: computer, is_computer: true })
+  if name != @seats.host() {
+    fail Refused { why: "Only {@seats.host()} can start the game." }
   }
 
-  @game = Game(@seat_count, cards.shuffled_deck())
-  @announce("The hooks are lowered. In order of play: {@names().join(", ")}.")
-  if @people().size > 1 {
-    @announce("You each have {turn_limit.seconds()} seconds for a turn.")
-  }
+  @seats = @seats.with_computers()
+  @game = Game(@seats.count, cards.shuffled_deck())
+  @announce(opening(@seats))
+  @move_on()
+}
 
-  @begin_round()
+fn opening(seats: Seats) -> Text {
+  order = "The hooks are lowered. In order of play: {seats.names().join(", ")}."
+  if seats.people().size <= 1 { return order }
+  "{order}\nYou each have {turn_limit.seconds()} seconds for a turn."
 }
 
 pub fn CardTable.play(edit self, name: Str, card: Card) fails Refused {
@@ -122,46 +86,52 @@ pub fn CardTable.play(edit self, name: Str, card: Card) fails Refused {
   claim before Game.play(game, seat, played) {
     game == old @game
       and played == card
-      and seat < (old @monarchs).size
-      and (old @monarchs)[seat].name == name
+      and seat < (old @seats.monarchs).size
+      and (old @seats.monarchs)[seat].name == name
   }
 
-  if @game is none { fail Refused { why: "The game hasn't started." } }
-  @play_card(@seat_of(name), card) catch refusal {
-    position = @current().board
-    fail Refused {
-      why: match refusal {
-        :not_your_turn => "It's {@names()[position.turn()]}'s turn."
-        :not_in_hand => "You don't have {card.label()}."
-        :must_follow_suit => "You must follow suit with a {position.trick[0].gust.name}."
-      },
-    }
+  // It's accepted whenever the rules allow it, and a refusal changes nothing, not even the clock.
+  claim succeeds
+    == (old @game is some(game) and game.refusal((old @seats).seat_of(name), card) is none)
+  claim if fails refused {
+    (old self).objection(name, card) == refused.why and identical(self, old self)
   }
 
-  @monarchs[@seat_of(name)].missed_last_turn = false
+  claim if succeeds {
+    (old self).objection(name, card) is none
+      and is_play((old self).after_card_from(name), card, self)
+  }
+
+  if @objection(name, card) is some(why) { fail Refused { why } }
+  self = @after_card_from(name)
+  @play_card(card)
+}
+
+fn CardTable.objection(self, name: Str, card: Card) -> Text? {
+  playing = @game else return "The game hasn't started."
+  match try playing.refusal(@seats.seat_of(name), card) {
+    :not_your_turn => "It's {@seats.names()[playing.board.turn()]}'s turn."
+    :not_in_hand => "You don't have {card.label()}."
+    :must_follow_suit => "You must follow suit with a {playing.board.trick[0].gust.name}."
+  }
+}
+
+// Playing a card wins back the full time for a turn.
+fn CardTable.after_card_from(take self, name: Str) -> CardTable {
+  seat = @seats.seat_of(name)
+  @seats.monarchs[seat].missed_last_turn = false
+  self
 }
 
 pub fn CardTable.look(self, name: Str) -> Text {
-  playing = @game else return @roll_call()
-  own = if @is_turn_of(name) {
-    @prompt(name)
-  } else {
-    "{words.hand(@view_of(name).hand)}\n{@waiting_line()}"
-  }
-
-  [
-    "Round {playing.round} of {@seat_count}. Scores, if the chains hold:",
-    @standings(),
-    words.scene(playing.board, @names()),
-    own,
-  ].join("\n")
+  mail.look(@seats, @game else return @seats.roll_call(), name)
 }
 
 // When the server is to play the next card, or none if that's left to a person.
 pub fn CardTable.due(self, pause: Duration) -> MonotonicTime? {
-  monarch = @monarchs[(try @game).board.turn()]
+  monarch = @seats.monarchs[(try @game).board.turn()]
   if monarch.is_computer { return @turn_began + pause }
-  if @people().size == 1 { return none }  // Nobody else is waiting.
+  if @seats.people().size == 1 { return none }  // Nobody else is waiting.
   @turn_began + if monarch.missed_last_turn { turn_limit_after_miss } else { turn_limit }
 }
 
@@ -172,83 +142,66 @@ pub fn CardTable.play_for_seat(edit self) {
   }
 
   claim Game.play returned _
+  claim old @game is some(game)
+    and not game.board.is_round_over()
+    and is_play((old self).after_timeout(), game.computer_card(), self)
 
+  self = @after_timeout()
+  @play_card(@current().computer_card())
+}
+
+// If it's a person's turn, they've missed it.
+fn CardTable.after_timeout(take self) -> CardTable {
   seat = @current().board.turn()
-  monarch = @monarchs[seat]
-  if not monarch.is_computer {
-    @monarchs[seat].missed_last_turn = true
-    @announce("{monarch.name} is out of time, so a computer picks their card.")
-    @tell(
-      monarch.name,
-      "Until you play a card yourself, you get {turn_limit_after_miss.seconds()} seconds a turn.",
-    )
-  }
+  Monarch { name, is_computer, .. } = copy @seats.monarchs[seat]
+  if is_computer { return self }
+  @seats.monarchs[seat].missed_last_turn = true
+  @announce("{name} is out of time, so a computer picks their card.")
+  @mail.push(Message {
+    to: name,
+    lines: "Until you play a card yourself, you get {turn_limit_after_miss.seconds()} seconds a turn.",
+  })
 
-  @play_card(seat, @current().computer_card()) catch refusal {
-    panic("a computer's card is always legal, but: {refusal}")
-  }
+  self
 }
 
 fn CardTable.current(self) -> edit Game { @game else panic("a game is being played") }
 
-fn CardTable.play_card(edit self, seat: Size, card: Card) fails Refusal {
+// Plays a legal card for the seat whose turn it is.
+fn CardTable.play_card(edit self, card: Card) {
+  claim is_play(old self, card, self)
+
   before = @current().board
-  @current().play(seat, card)
-  @announce(words.play(before, card, @current().board, @names()))
-  if @current().board.is_round_over() { @end_round() } else { @begin_turn() }
+  @current().play(before.turn(), card) catch refusal { panic("the card is legal, but: {refusal}") }
+  @announce(mail.report(@seats, before, card, @current()))
+  if @current().board.is_round_over() { @end_round() }
+  @move_on()
 }
 
-fn CardTable.begin_round(edit self) {
-  @announce("\n== Round {@current().round} of {@seat_count} ==")
-  for name in @people() { @tell(name, words.hand(@view_of(name).hand)) }
-  @begin_turn()
-}
-
-fn CardTable.begin_turn(edit self) {
-  position = @current().board
-  if position.trick.is_empty() { @announce("\n{words.trick_heading(position, @names())}") }
-  @turn_began = Clock.monotonic()
-  if @monarchs[position.turn()].is_computer { return }
-  for name in @people() {
-    @tell(name, if @is_turn_of(name) { @prompt(name) } else { @waiting_line() })
-  }
+// All that a card does to a table, apart from the clock and the cards of a new deal.
+spec fn is_play(before: CardTable, card: Card, after: CardTable) -> Bool {
+  opaque
+  before.game is some(game)
+    and game.after(card) returns _
+    and game.after(card) returns played
+    and played.leads_to(after.game)
+    and after.seats
+      == (if after.game is none { before.seats.without_computers() } else { before.seats })
+    and mail.report(before.seats, game.board, card, played) returns _
+    and mail.next_step(after.seats, after.game) returns _
+    and after.mail
+      == before.mail
+        + mail.to_all(before.seats, mail.report(before.seats, game.board, card, played))
+        + mail.next_step(after.seats, after.game)
 }
 
 fn CardTable.end_round(edit self) {
-  // The game ends after its last round, and those who sit in the winning seats are named.
-  claim old @game is some(ended) and (words.victory called) == ended.is_last_round()
-  claim before words.victory(named) {
-    old @game is some(ended)
-      and named.size == ended.winners().size
-      and every at, seat in ended.winners() {
-        seat < (old @monarchs).size and named[at] == (old @monarchs)[seat].name
-      }
-  }
-
-  @announce("\nThe chains are hauled up. Scores:\n{@standings()}")
-  if not @current().is_last_round() {
-    @current().next_round(cards.shuffled_deck())
-    return @begin_round()
-  }
-
-  @announce(words.victory(@current().winners().map(seat => @names()[seat])))
+  if not @current().is_last_round() { return @current().next_round(cards.shuffled_deck()) }
   @game = none
-  @monarchs.retain(monarch => not monarch.is_computer)
-  @announce(@roll_call())
+  @seats = @seats.without_computers()
 }
 
-fn CardTable.is_turn_of(self, name: Str) -> Bool { @seat_of(name) == @current().board.turn() }
-
-fn CardTable.waiting_line(self) -> Text { "Waiting for {@names()[@current().board.turn()]}..." }
-
-fn CardTable.view_of(self, name: Str) -> View { @current().view(@seat_of(name)) }
-
-fn CardTable.prompt(self, name: Str) -> Text { words.prompt(@view_of(name), @names()) }
-
-fn CardTable.standings(self) -> Text {
-  // Scores, chains and names are all listed by seat.
-  claim @game is some(playing)
-    and result == words.standings(playing.board, playing.scores(), @names())
-
-  words.standings(@current().board, @current().scores(), @names())
+fn CardTable.move_on(edit self) {
+  @mail.append(mail.next_step(@seats, @game))
+  @turn_began = Clock.monotonic()
 }

@@ -91,6 +91,15 @@ pub proof fn other_hands_are_hidden(a: Game, b: Game, seat: Size) {
   }
 }
 
+// Two games are the same in all that everyone can see.
+pub spec fn Game.shows_same(self, other: Game) -> Bool {
+  @board == other.board and @banked == other.banked and @round == other.round
+}
+
+pub spec fn Game.holds_same(self, other: Game, seat: Int) -> Bool {
+  0 <= seat < @hands.size and seat < other.hands.size and @hands[seat] == other.hands[seat]
+}
+
 pub fn Game.play(edit self, seat: Size, card: Card) fails Refusal {
   claim succeeds == (old self).allows(seat, card)
   claim if fails { identical(self, old self) }
@@ -100,17 +109,47 @@ pub fn Game.play(edit self, seat: Size, card: Card) fails Refusal {
 
   // The card leaves its player's hand, and no other card moves.
   claim if succeeds { is_permutation(@hands[seat] + [card], (old @hands)[seat]) }
+  claim if succeeds {
+    (old @hands)[seat].find(card) is some(at) and @hands[seat] == (old @hands)[seat].without(at)
+  }
+
   claim every other, hand in @hands {
     if other != seat { hand == (old @hands)[other] }
   }
 
   claim @banked == old @banked and @round == old @round
 
-  if @board.is_round_over() or seat != @board.turn() { fail Refusal.not_your_turn }
-  at = @hands[seat].find(card) else fail Refusal.not_in_hand
-  if not may_play(@hands[seat], @board.trick, card) { fail Refusal.must_follow_suit }
+  if @refusal(seat, card) is some(reason) { fail reason }
+  at = @hands[seat].find(card) else panic("a card that's allowed is in the hand")
   _ = @hands[seat].remove(at)
   @board = @board.after(card)
+}
+
+// Why this seat may not play this card now, or none if it may.
+pub fn Game.refusal(self, seat: Size, card: Card) -> Refusal? {
+  claim (result is none) == @allows(seat, card)
+
+  if @board.is_round_over() or seat != @board.turn() { return :not_your_turn }
+  if not @hands[seat].has(card) { return :not_in_hand }
+  if not may_play(@hands[seat], @board.trick, card) { return :must_follow_suit }
+  none
+}
+
+// The game once this card is played in its turn. This is for claims, which can't call `play`.
+pub fn Game.after(take self, card: Card) -> Game fails Refusal {
+  @play(@board.turn(), card)
+  self
+}
+
+// What follows a card: more of the same round, a new deal, or no more game.
+pub spec fn Game.leads_to(self, next: Game?) -> Bool {
+  if @board.tricks_left > 0 { return next == self }
+  if @round == @hands.size { return next is none }
+  next is some(dealt)
+    and dealt.round == @round + 1
+    and dealt.banked == @scores()
+    and dealt.board.is_newly_dealt()
+    and dealt.board == Board(@board.seat_count(), leader: @round, wind: @board.wind)
 }
 
 spec fn Game.allows(self, seat: Int, card: Card) -> Bool {
@@ -123,7 +162,11 @@ pub fn Game.scores(self) -> List<Int> {
   claim result.size == @banked.size
   claim every seat, score in result { score == @banked[seat] + @board.chains[seat].score() }
 
-  List.filled_by(@banked.size, seat => @banked[seat] + @board.chains[seat].score())
+  totals(@banked, @board)
+}
+
+fn totals(banked: [Int], board: Board) -> List<Int> {
+  List.filled_by(banked.size, seat => banked[seat] + board.chains[seat].score())
 }
 
 // There's a round for each seat, so that each has the first lead once.
@@ -135,6 +178,7 @@ pub fn Game.next_round(edit self, deck: [Card]) {
   proved require is_whole_deck(deck)
   claim @hands.size == (old @hands).size and is_dealt_from(deck, @hands)
   claim @round == old @round + 1 and @board.leader == old @round and @board.wind == old @board.wind
+  claim @board == Board(old @board.seat_count(), leader: old @round, wind: old @board.wind)
   claim @board.tricks_left == 9 and @board.trick.is_empty()
 
   // Nobody gains or loses a point between rounds.
@@ -158,12 +202,22 @@ pub fn Game.winners(self) -> List<Size> {
   // Somebody always wins, and nobody is named twice.
   claim not result.is_empty() and result.all_distinct(seat => seat)
 
-  scores = @scores()
+  top_seats(@scores())
+}
+
+fn top_seats(scores: [Int]) -> List<Size> {
+  claim every seat in result { seat < scores.size }
+  claim every seat, score in scores {
+    result.has(seat) == every other in scores { other <= score }
+  }
+
+  claim result.all_distinct(seat => seat)
+  claim if scores.find_max_by(score => score) is some(best) { result.has(best) }
+
   var winners = List<Size>()
   for seat, score in scores {
     if scores.all(other => other <= score) { winners.push(seat) }
   }
 
-  prove scores.find_max_by(score => score) is some(best) and winners.has(best)
   winners
 }

@@ -94,10 +94,10 @@ fn Lobby.own_table(self, name: Str) -> Int fails Refused {
 
 // The tables that have a free seat, oldest first.
 fn Lobby.listing(self) -> Text {
-  ids = @tables.keys_where((_, card_table) => card_table.has_room()).sorted()
+  ids = @tables.keys_where((_, card_table) => card_table.seats.has_room()).sorted()
   if ids.is_empty() { return "No table has a free seat. Type open to make one." }
   var text = "Tables with a free seat:"
-  for id in ids.first_items(max_tables_listed) { text.add("\n  {@tables.at(id).summary()}") }
+  for id in ids.first_items(max_tables_listed) { text.add("\n  {@tables.at(id).seats.summary()}") }
   if ids.size > max_tables_listed { text.add("\n  and {ids.size - max_tables_listed} more") }
   text
 }
@@ -129,6 +129,6 @@ fn Lobby.change_table<E>(edit self, edit tx: Tx, id: Int, change: fn(edit CardTa
   edit card_table = @tables.at_to_edit(id)
   change(edit card_table)
   for message in card_table.take_mail() { @guests.tell(edit tx, message.to, message.lines) }
-  if card_table.people().is_empty() { @tables.remove(id) }
+  if card_table.seats.people().is_empty() { @tables.remove(id) }
   tx.wake_all(table_changed.derive(id))
 }

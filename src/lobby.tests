@@ -41,7 +41,7 @@ fn take_step(step: Step) {
 fn Lobby.is_consistent(self) -> Bool {
   var seated = 0
   for id in @tables.keys() {
-    people = @tables.at(id).people()
+    people = @tables.at(id).seats.people()
     if people.is_empty() or people.any(name => @table_of(name) != id) { return false }
     seated += people.size
   }

@@ -3,9 +3,14 @@ import cli
 import net
 import tasks
 import server/listener
+import ./game
 import ./lobby { Shared }
+import ./mail
 import ./talk
 import ./timekeeper
+
+// A hand leaves its Game only to be shown to its holder, or for a computer to play from it.
+claim never uses game.Game.view except [mail.hand, mail.prompt, game.Game.computer_card]
 
 data Options is cli.Cli {
   listen: net.Address,      // where players connect

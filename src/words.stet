@@ -116,7 +116,7 @@ pub fn standings(position: Board, scores: [Int], names: [Text]) -> Text {
   lines.join("\n")
 }
 
-pub fn victory(winners: [Text]) -> Text {
+pub fn victory(winners: [Size], names: [Text]) -> Text {
   verb = if winners.size == 1 { "wins" } else { "share the win" }
-  "== Game over. {winners.join(" and ")} {verb}! =="
+  "== Game over. {winners.map(seat => names[seat]).join(" and ")} {verb}! =="
 }

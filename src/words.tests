@@ -51,7 +51,7 @@ test "the standings line up each seat's total with its chain" {
   ]
 }
 
-expect victory(["Ann", "Cat"]) == "== Game over. Ann and Cat share the win! =="
+expect victory([0, 2], names) == "== Game over. Ann and Cat share the win! =="
 
 test "the rose marks the wind, and nothing else" (wind: Point) {
   expect rose_with(wind).count("[") == 1 and rose_with(wind).contains("[{wind.label()}]")

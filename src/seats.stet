@@ -1,0 +1,56 @@
+// Who sits where at a table. Everyone can see all of this.
+import ./board { SeatCount }
+
+const computer_names: List<Text> = ["King Boreas", "Queen Zephyra", "Sultan Simoom", "Tsarina Bora"]
+
+pub data Monarch { name: Text, is_computer: Bool = false, missed_last_turn: Bool = false }
+
+// `monarchs` is by seat.
+pub data Seats { count: SeatCount, monarchs: List<Monarch> = [] }
+
+// In the order in which they sat down. The first is the host.
+pub fn Seats.people(self) -> List<Text> {
+  @monarchs.filter(monarch => not monarch.is_computer).map(monarch => monarch.name)
+}
+
+pub fn Seats.names(self) -> List<Text> {
+  claim result.size == @monarchs.size
+  claim every seat, name in result { name == @monarchs[seat].name }
+
+  @monarchs.map(monarch => monarch.name)
+}
+
+pub fn Seats.has_room(self) -> Bool { @monarchs.size < @count }
+
+pub fn Seats.summary(self) -> Text {
+  "{@people().join(", ")} ({@monarchs.size} of {@count} seats)"
+}
+
+pub fn Seats.seat_of(self, name: Str) -> Size {
+  claim result < @monarchs.size
+    and @monarchs[result].name == name
+    and not @monarchs[result].is_computer
+
+  @monarchs.find_where(monarch => not monarch.is_computer and monarch.name == name)
+    else panic("the lobby seated them here")
+}
+
+pub fn Seats.host(self) -> Text { @people()[0] }
+
+pub fn Seats.roll_call(self) -> Text {
+  hint = if @has_room() { ", and computers will take the empty seats" } else { "" }
+  "At the table: {@summary()}.\n{@host()} can type start{hint}."
+}
+
+pub fn Seats.with_computers(self) -> Seats {
+  people = @monarchs.map(person => Monarch { ..person, missed_last_turn: false })
+  computers = computer_names.first_items(@count - @monarchs.size)
+  Seats {
+    count: @count,
+    monarchs: people + computers.map(name => Monarch { name, is_computer: true }),
+  }
+}
+
+pub fn Seats.without_computers(self) -> Seats {
+  Seats { count: @count, monarchs: @monarchs.filter(monarch => not monarch.is_computer) }
+}
