@@ -19,6 +19,18 @@ pub type CardTable {
   turn_began: MonotonicTime,
   mail: List<Message> = [],  // what the lobby has yet to deliver
 }
+  // Each seat of a game has one monarch, and a game isn't left waiting between rounds.
+  claim @seats.monarchs.size <= @seats.count
+  claim if @game is some(game) {
+    @seats.monarchs.size == @seats.count and game.board.chains.size == @seats.count
+  }
+  claim every pub method {
+    if (old self).has_turn_or_no_game() { @has_turn_or_no_game() }
+  }
+  // Nothing but a card or a new game restarts the clock, so nobody can stall by typing.
+  claim every pub method {
+    @turn_began == old @turn_began or Game.play returned _ or Game.new called
+  }
   // A card is played only by its holder or for them, and only one at a time.
   claim every pub method except [play, play_for_seat] { Game.play never called }
   claim every pub method { Game.play.calls.size <= 1 }
@@ -34,7 +46,13 @@ pub type CardTable {
     }
   }
 
+spec fn CardTable.has_turn_or_no_game(self) -> Bool {
+  if @game is some(game) { game.board.tricks_left > 0 }
+}
+
 pub fn CardTable.new(seat_count: SeatCount) -> CardTable {
+  claim result.game is none and result.seats.monarchs.is_empty()
+
   CardTable { seats: Seats { count: seat_count }, turn_began: Clock.monotonic() }
 }
 
@@ -43,6 +61,10 @@ pub fn CardTable.take_mail(edit self) -> List<Message> { replace(edit @mail, [])
 fn CardTable.announce(edit self, lines: Str) { @mail.append(mail.to_all(@seats, lines)) }
 
 pub fn CardTable.join(edit self, name: Str) fails Refused {
+  // Nobody sits down to a hand that has already been dealt.
+  claim succeeds == (old @game is none and (old @seats.monarchs).size < @seats.count)
+  claim @game == old @game
+
   if @game is not none {
     fail Refused { why: "That table is in the middle of a game." }
   }
@@ -53,6 +75,18 @@ pub fn CardTable.join(edit self, name: Str) fails Refused {
 }
 
 pub fn CardTable.leave(edit self, name: Str) {
+  // The game goes on as it was, with a computer in that seat and everyone else in theirs.
+  claim @game == old @game
+  claim if @game is not none {
+    every seat, monarch in @seats.monarchs {
+      if seat == (old @seats).seat_of(name) {
+        monarch.is_computer
+      } else {
+        monarch == (old @seats.monarchs)[seat]
+      }
+    }
+  }
+
   seat = @seats.seat_of(name)
   if @game is not none {
     @seats.monarchs[seat] = Monarch { name: "{name}'s regent", is_computer: true }
@@ -64,6 +98,10 @@ pub fn CardTable.leave(edit self, name: Str) {
 }
 
 pub fn CardTable.start(edit self, name: Str) fails Refused {
+  // Nobody can throw in a game that's under way by starting another.
+  claim if old @game is not none { fails and identical(self, old self) }
+  claim if succeeds { @game is not none }
+
   if @game is not none { fail Refused { why: "The game has already started." } }
   if name != @seats.host() {
     fail Refused { why: "Only {@seats.host()} can start the game." }
@@ -129,6 +167,27 @@ pub fn CardTable.look(self, name: Str) -> Text {
 
 // When the server is to play the next card, or none if that's left to a person.
 pub fn CardTable.due(self, pause: Duration) -> MonotonicTime? {
+  claim if @game is none { result is none }
+  claim if @game is some(game) {
+    monarch = @seats.monarchs[game.board.turn()]
+    if monarch.is_computer {
+      result == @turn_began + pause
+    } else if @seats.monarchs.count(other => not other.is_computer) > 1 {
+      result == @turn_began + if monarch.missed_last_turn { 15s } else { 90s }
+    } else {
+      result is none
+    }
+  }
+
+  // No person ever waits more than 90 seconds for another seat, unless the computers are slower.
+  claim if @game is some(game) and pause <= 90s {
+    every seat, monarch in @seats.monarchs {
+      if not monarch.is_computer and seat != game.board.turn() {
+        result is some(due) and due <= @turn_began + 90s
+      }
+    }
+  }
+
   monarch = @seats.monarchs[(try @game).board.turn()]
   if monarch.is_computer { return @turn_began + pause }
   if @seats.people().size == 1 { return none }  // Nobody else is waiting.

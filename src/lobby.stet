@@ -45,6 +45,13 @@ pub fn Lobby.depart(edit self, edit tx: Tx, name: Str) {
 }
 
 pub fn Lobby.run(edit self, edit tx: Tx, name: Str, order: Command) fails Refused {
+  // A guest looks, plays and leaves only as themselves, and only they are sent what they looked at.
+  claim before CardTable.look(_, viewer) { viewer == name }
+  claim before CardTable.play(_, player, card) { player == name and order == :play(card) }
+  claim before CardTable.leave(_, leaver) { leaver == name }
+  claim before Guests.tell(_, _, to, _) { to == name or not CardTable.look called }
+  claim CardTable.play_for_seat never called
+
   match order {
     :help => @guests.tell(edit tx, name, command.help)
     :rules => @guests.tell(edit tx, name, words.rules())
@@ -80,6 +87,11 @@ pub fn Lobby.alarm(self, id: Int, pause: Duration) -> Alarm {
 }
 
 pub fn Lobby.play_if_due(edit self, edit tx: Tx, id: Int, pause: Duration) {
+  // The server plays a card only once it's due.
+  claim before CardTable.play_for_seat(_) {
+    last CardTable.due returned some(due) and last Clock.monotonic returned now and due <= now
+  }
+
   if @alarm(id, pause) is :at(due) and due <= Clock.monotonic() {
     @change_table(edit tx, id, card_table => card_table.play_for_seat())
   }
@@ -126,6 +138,12 @@ fn Lobby.leave(edit self, edit tx: Tx, name: Str, id: Int) {
 // Every change to a table goes through here, which delivers its mail and closes it once it's empty.
 fn Lobby.change_table<E>(edit self, edit tx: Tx, id: Int, change: fn(edit CardTable) fails E)
     fails E {
+  // Each message goes to the guest that it's addressed to.
+  claim before Guests.tell(_, _, to, lines) {
+    last CardTable.take_mail returned taken
+      and taken.any(message => message.to == to and message.lines == lines)
+  }
+
   edit card_table = @tables.at_to_edit(id)
   change(edit card_table)
   for message in card_table.take_mail() { @guests.tell(edit tx, message.to, message.lines) }
