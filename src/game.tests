@@ -30,19 +30,20 @@ test "those who tie for the highest score share the win" {
 }
 
 // The rules as README.md words them, in degrees, with none of the game's own helpers.
-type Model { wind: Int, leader: Int, chains: List<List<Int>> }
+pub data Model { wind: Int, leader: Int, chains: List<List<Int>> }
 
 fn degrees(card: Card) -> Int { Int(card.point) * 225 }  // in tenths
 
 fn angle(a: Int, b: Int) -> Int { 1800 - ((a - b).abs() - 1800).abs() }
 
-fn Model.play_trick(edit self, played: [Card]) {
-  for card in played {
-    (right, left) = ((@wind + 225) % 3600, (@wind + 3375) % 3600)
-    step = if angle(left, degrees(card)) < angle(right, degrees(card)) { 3375 } else { 225 }
-    @wind = (@wind + step * (Int(card.gust) + 1)) % 3600
-  }
+pub fn swung(wind: Int, card: Card) -> Int {
+  (right, left) = ((wind + 225) % 3600, (wind + 3375) % 3600)
+  step = if angle(left, degrees(card)) < angle(right, degrees(card)) { 3375 } else { 225 }
+  (wind + step * (Int(card.gust) + 1)) % 3600
+}
 
+pub fn Model.play_trick(edit self, played: [Card]) {
+  for card in played { @wind = swung(@wind, card) }
   var best = 0
   for at, card in played {
     if angle(degrees(card), @wind) < angle(degrees(played[best]), @wind) { best = at }

@@ -3,6 +3,7 @@
 import tasks
 import server/scenarios { checkpoint, close, send_sigterm, wait, write_bytes }
 import ./cards { Card }
+import ./referee
 
 fn with_server(scenario: fn()) {
   scenarios.run(main, settings: ["--listen", "127.0.0.1:8090"], scenario)
@@ -186,6 +187,32 @@ test "three people play a whole game, see only their own hands, and can play aga
     }
 
     expect send("Ann", "start").contains("== Round 1 of 3 ==")
+  })
+}
+
+test "a referee agrees with all that each player is told, and no hand is ever dealt again"
+    with scenarios {
+  with_server(() => {
+    seat_count = each(3, 4, 5)
+    people: List<Str> = ["Ann", "Bob", "Cat"]
+    names = people[..each(1, 3)]
+    start_game(seat_count, names)
+    var hands = List<Set<Card>>()
+    for game in 0..2 {
+      if game > 0 { _ = write_bytes("Ann", "start\n", 0s) }
+      transcripts = tasks.map(names, name => play_to_end(name))
+      for seat, transcript in transcripts {
+        deals = referee.check_game(transcript, first_computer: names.size)
+        if seat == 0 { hands.append(deals.flat_map(deal => copy deal)) }
+
+        // The hand that they were shown is the one that their seat played.
+        for round, text in transcript.split_text("== Round").list()[1..] {
+          expect Set.of(cards_in(text.lines()[1])) == deals[round][seat]
+        }
+      }
+    }
+
+    expect hands.all(hand => hands.count(other => other == hand) == 1)
   })
 }
 
