@@ -1,4 +1,7 @@
-import ./cards
+import random
+import ./cards { Card }
+import ./game { Game }
+import ./trick
 
 type Guest = ann | bob | cat | dan
 
@@ -65,4 +68,137 @@ test "whatever guests do, each sits where the lobby thinks, and nothing outlasts
     for guest in Guest.all { lobby.depart(edit tx, guest.name) }
     expect lobby.tables.is_empty() and lobby.seating.is_empty()
   })
+}
+
+// Answers the shuffle's draws so that it comes out with these decks, one after another.
+shared type StackedShuffles { draws: Deque<Int> }
+
+StackedShuffles is Random {
+  fn below(edit self, _n: Int) -> Int { @draws.pop_front() else panic("every deck was dealt") }
+
+  fn bytes(self, _n: Int) -> List<u8> { panic("a shuffle draws numbers") }
+}
+
+fn stacked(decks: [List<Card>]) -> StackedShuffles {
+  var draws = Deque<Int>()
+  for wanted in decks {
+    var order = copy cards.deck
+    for at in reverse 1..48 {
+      from = order.find(wanted[at]) else panic("the deck is whole")
+      draws.push_back(from)
+      order.swap(at, from)
+    }
+  }
+
+  StackedShuffles { draws }
+}
+
+// A game as far as some card. `turns` has each seat that played, with its card.
+type Script { seat_count: SeatCount, decks: List<List<Card>>, turns: List<(Size, Card)> = [] }
+
+// It stops in the first or second round.
+fn random_script(seat_count: SeatCount, edit rng: random.Rng) -> Script {
+  var script = Script { seat_count, decks: [game.shuffled(edit rng)] }
+  var state = Game(seat_count, script.decks[0])
+  for _ in 0..rng.below(9 * seat_count * 2 - 1) {
+    seat = state.board.turn()
+    card =
+      rng.choice(trick.playable(state.view(seat).hand, state.board.trick)) else panic("no move")
+    state.play(seat, card)
+    script.turns.push((seat, card))
+    if state.board.is_round_over() {
+      script.decks.push(game.shuffled(edit rng))
+      state.next_round(script.decks[script.decks.size - 1])
+    }
+  }
+
+  script
+}
+
+fn Script.is_legal(self) -> Bool {
+  var state = Game(@seat_count, @decks[0])
+  for (seat, card) in @turns {
+    state.play(seat, card) catch _ { return false }
+    if state.board.is_round_over() { state.next_round(@decks[state.round]) }
+  }
+
+  true
+}
+
+// Moves the cards that this seat hasn't seen, in any way that leaves the same plays legal.
+fn Script.with_other_hands(take self, seat: Size, edit rng: random.Rng) -> Script {
+  last = @decks.size - 1
+  for _ in 0..100 {
+    (a, b) = (rng.below(48), rng.below(48))
+    if a / 9 == seat or b / 9 == seat { continue }
+    @decks[last].swap(a, b)
+    if not @is_legal() { @decks[last].swap(a, b) }
+  }
+
+  self
+}
+
+// Plays the script, and returns all that was sent to the guest in `seat`, who pries after each
+// card, and to one who isn't at the table.
+fn Script.seen_from(self, seat: Size) -> (Text, Text) {
+  names = List.filled_by(@seat_count, at => "guest{at}")
+  var by_player = "", by_outsider = ""
+
+  // The spare deck is for the case that the last card that they try ends a round.
+  with Shared = new(), Random = stacked(@decks + [copy cards.deck]) {
+    for name in names + ["outsider"] {
+      expect shared_state.change(Shared, (lobby, tx) => lobby.arrive(edit tx, name))
+    }
+
+    expect refusal(names[0], :open(@seat_count)) == ""
+    for name in names[1..] { expect refusal(name, :join(names[0])) == "" }
+    expect refusal(names[0], :start) == ""
+    for (turn, card) in @turns {
+      expect refusal(names[turn], :play(card)) == ""
+      for order in [Command.look, :tables, :start, :join(names[0])] {
+        by_player.add(refusal(names[seat], order))
+        by_outsider.add(if order is :start { "" } else { refusal("outsider", order) })
+      }
+
+      for name in names {
+        text = take_text(name)
+        if name == names[seat] { by_player.add(text) }
+      }
+    }
+
+    // They watch a neighbor leave, and then try every card until one is accepted.
+    expect refusal(names[(seat + 1) % names.size], :leave) == ""
+    for card in cards.deck {
+      why = refusal(names[seat], :play(card))
+      by_player.add(why)
+      if why == "" { break }
+    }
+
+    by_player.add(take_text(names[seat]))
+    by_outsider.add(take_text("outsider"))
+  }
+
+  (by_player, by_outsider)
+}
+
+// Returns why the command was refused, or "" if it wasn't.
+fn refusal(name: Str, order: Command) -> Text {
+  shared_state.change(Shared, (lobby, tx) => lobby.run(edit tx, name, order)) catch refused {
+    return refused.why
+  }
+
+  ""
+}
+
+fn take_text(name: Str) -> Text {
+  shared_state.change(Shared, (lobby, _) => lobby.guests.take_outbox(name)).text
+}
+
+test "a guest is sent the same bytes, whatever the others hold" (seat_count: SeatCount, seed: u32) {
+  var rng = random.new(seed)
+  seat = rng.below(seat_count)
+  script = random_script(seat_count, edit rng)
+  (by_player, by_outsider) = script.seen_from(seat)
+  expect by_player.contains("Your hand:")
+  expect script.with_other_hands(seat, edit rng).seen_from(seat) == (by_player, by_outsider)
 }
