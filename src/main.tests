@@ -67,6 +67,28 @@ test "a bad line doesn't end a visit, but a long silence does" with scenarios {
   })
 }
 
+test "a line may have 256 bytes, and a longer name ends the connection" with scenarios {
+  with_server(() => {
+    arrive(["x".repeat(16)[..], "Ann"])
+    expect send("Ann", "tables".pad_end(256)).starts_with("No table has a free seat.")
+    expect send("Ann", "tables".pad_end(257)) == "That line is too long.\n"
+    reply = write_bytes("b", "{"x".repeat(257)}\n", 1s)
+    expect reply.bytes().ends_with("That line is too long. Goodbye.\n") and reply.is_closed()
+  })
+}
+
+test "a caller who gives no name can quit, and is otherwise dropped after a minute" with scenarios {
+  with_server(() => {
+    reply = write_bytes("a", "Quit\n", 1s)
+    expect reply.bytes().ends_with("monarch?\nFair winds!\n") and reply.is_closed()
+    _ = receive("b")
+    wait(59s)
+    expect receive("b") == ""
+    wait(2s)
+    expect receive("b") == "You've been silent for too long. Goodbye.\n"
+  })
+}
+
 test "a shutdown says goodbye, and doesn't wait for an idle guest" with scenarios {
   with_server(() => {
     arrive(["Ann"])
@@ -326,6 +348,76 @@ test "a player who never reads or writes costs the others only 15 seconds a tric
     since = checkpoint()
     expect play_to_end("Bob").count("Ann is out of time") == 27
     expect Duration.from_ms(checkpoint().at - since.at) < 90s + 15s * 26 + 1m
+  })
+}
+
+test "after a miss a turn lasts 15 seconds, whatever cards are refused, until the next game"
+    with scenarios {
+  with_server(() => {
+    start_game(3, ["Ann", "Bob"])
+    _ = receive("Ann")
+    wait(91s)
+    _ = receive("Ann")
+    held = cards_in(next_prompt("Ann", other: "Bob"))
+    unheld = cards.deck.first_where(card => not held.has(card)) else panic("a hand is small")
+    wait(13s)
+    expect send("Ann", unheld.label()) == "You don't have {unheld.label()}.\n"
+    wait(2s)
+    expect receive("Ann").starts_with("Ann is out of time")
+
+    _ = tasks.all(() => play_to_end("Bob"), () => read_to_end("Ann"))
+    expect send("Ann", "start").contains("Your turn.")
+    wait(89s)
+    expect receive("Ann") == ""
+  })
+}
+
+fn read_to_end(name: Str) {
+  while not write_bytes(name, "", 1m).bytes().contains("Game over") {}
+}
+
+test "a player who types but never reads is cut off, and delays nobody's replies" with scenarios {
+  with_server(() => {
+    start_game(3, ["Ann", "Bob"])
+    _ = receive("Bob")
+    _ = write_bytes("Ann", "rules\n".repeat(200), 0s)
+    wait(55s)
+    expect send("Bob", "look").ends_with("Waiting for Ann...\n")
+    wait(10s)
+    transcript = play_to_end("Bob")
+    expect transcript.starts_with("Ann leaves. A computer takes over as Ann's regent.\n")
+    expect transcript.count("Ann's regent plays") == 27
+  })
+}
+
+test "a game goes on when its players play, leave and hang up at the same time" with scenarios {
+  with_server(() => {
+    start_game(4, ["Ann", "Bob", "Cat", "Dan"])
+    card = offered(receive("Ann"))[0]
+    _ = simulate(
+      only: [],
+      () => tasks.all(
+        () => write_bytes("Ann", "{card}\n{card}\nquit\n", 0s),
+        () => write_bytes("Bob", "leave\n", 0s),
+        () => close("Cat"),
+      ),
+    )
+    wait(5s)
+    text = receive("Dan")
+    expect text.count(" leaves. A computer takes over") == 3
+    expect text.lines()
+        .filter(line => line.contains(" plays "))
+        .map(line => line.cut_text(" plays ").0)
+      == ["Ann", "Bob's regent", "Cat's regent"]
+    expect text.contains("Ann plays {card}.") and text.count("Your turn.") == 1
+  })
+}
+
+test "one table's wait for a person doesn't hold up another's computers" with scenarios {
+  with_server(() => {
+    for i in 0..20 { start_game(3, ["slow{i}"]) }
+    start_game(3, ["Ann"])
+    expect play_to_end("Ann").count(" plays ") == 81
   })
 }
 
