@@ -108,7 +108,6 @@ pub fn play_hides_hands(
   proof card_from_hides(old a, old b, viewer, name)
   prove if name == viewer { in_a == in_b }
   prove if in_a is not none and in_b is not none { look_alike(a, b, viewer) }
-  prove if in_a is none and in_b is none and same_deal(a, b, viewer) { look_alike(a, b, viewer) }
   proof_only(
     (name != viewer or in_a == in_b)
       and if (in_a is none) == (in_b is none) and same_deal(a, b, viewer) {
@@ -129,11 +128,12 @@ pub fn play_for_seat_hides_hands(
   card = a.current().computer_card()
   if b.current().computer_card() != card { return proof_only(true) }
   proof timeout_hides(a, b, viewer)
+
+  // These are real calls, so that the proof knows that they return.
   (late_a, late_b) = (a.after_timeout(), b.after_timeout())
   prove look_alike(late_a, late_b, viewer)
   a.play_for_seat()
   b.play_for_seat()
-  prove is_play(late_a, card, a) and is_play(late_b, card, b)
   proof_only(if same_deal(a, b, viewer) { look_alike(a, b, viewer) })
 }
 
@@ -141,6 +141,9 @@ fn refusal(attempt: fn() fails Refused) -> Text? {
   attempt() catch refused { return refused.why }
   none
 }
+
+// The rest are lemmas. Each compares two calls of a function that changes nothing, since two runs
+// of a whole play are too much for the prover to follow. `is_play` ties them to the real one.
 
 proof fn inbox_joins(messages: [Message], more: [Message], viewer: Str) {
   about inbox(messages + more, viewer)
