@@ -8,9 +8,13 @@ import ./lobby { Shared }
 import ./mail
 import ./talk
 import ./timekeeper
+import ./words
 
 // A hand leaves its Game only to be shown to its holder, or for a computer to play from it.
 claim never uses game.Game.view except [mail.hand, mail.prompt, game.Game.computer_card]
+
+// Scores are shown only by the function that's proved to pair them with the right names.
+claim never uses words.standings except [mail.standings]
 
 data Options is cli.Cli {
   listen: net.Address,      // where players connect
