@@ -35,25 +35,51 @@ Each turn shows what your legal cards would do, and you answer with one, such as
 
 ## What's proved
 These hold for every call that returns. That the code never panics is only tested.
+
+**The rules**
 - A trick goes to the card closest around the compass to the final wind, and a tie to the earlier card.
-- A play is accepted exactly when it's that seat's turn, the card is in its hand, and it follows suit
-  or can't. The card then leaves that hand, and no other hand changes. A refused play changes nothing
-  in the game.
-- Nobody runs out of cards early or has any left over, and a computer's card is always legal.
-- Given the same face-up play and the same hand of its own, a computer picks the same card, whatever
-  the others hold. What a play turns face up depends on no hand.
-- Every card swings the wind by exactly its gust, and toward its point when that's at least so far
-  away. Its direction in the other cases is only tested.
+- A play is accepted exactly when it's that player's turn, the card is in their hand, and it follows
+  suit or can't. The card then leaves that hand, and no other hand changes. A refused play changes
+  nothing at the table.
+- Every card swings the wind by exactly its gust: toward its point, past it if it overshoots, and
+  clockwise if it's dead on or dead opposite.
 - Only the winner's chain changes in a trick. It grows or tangles just as described above, and a
   seat's score is what its chains were worth.
+- Each round is dealt from a new shuffle of all 48 cards, and no card is in two places. Nobody runs out
+  of cards early or has any left over. That the shuffle is fair is only tested.
+- The first seat leads the first round and the next seat each later one, and the game ends after a
+  round for each seat. The winners are exactly the seats with the highest score.
+- The standings and the line that names the winners are written from each seat's own score and name.
+  Laying those out as text is only tested.
+
+**Hidden hands**
+- The card that the table plays for a computer, or for someone who's out of time, is legal. It's the
+  same whatever the others hold, given the same face-up play and the same hand of its own.
+- What a table tells you doesn't depend on anyone else's hand. If you're dealt the same hands, the
+  same people come and go and the same cards are played, then every message, refusal and `look` is the
+  same, byte for byte (src/privacy.stet). This says nothing of how long a reply takes.
+- The lobby looks and plays under the name that it's given, and passes a table's message only to the
+  guest that it's addressed to. The proofs stop there. That a connection goes by its own name and is
+  sent only that name's messages is only tested, as are the lobby's own replies.
+
+**Time**
+- If others are waiting for a person, the turn falls due after 90 seconds, or 15 after a miss. Only a
+  card or a new game restarts that clock, and the server plays no card before it's due. That it does
+  play one then, notes the miss, and gives the next turn its full time is only tested.
+- A computer takes the seat of someone who leaves a game, and the game is otherwise as it was. Nobody
+  can join a game that's under way, or start another over it.
 
 ## What's only tested
-- The shuffle and the deal, who leads each round, and who is named the winner. Random whole games are
-  also compared with a separate plain model of the wind, the tricks and the scores.
-- Everything between the game and the sockets: names, tables, matching a person to their seat, the
-  wording, and that nobody is sent another's hand.
-- That nobody can hold up a game by leaving, going silent or not reading, and races for a name, a seat
-  or the last moment of a turn.
+- That the shuffle puts each card in each place about equally often.
+- The wording. A referee reads whole games as each player was sent them, and checks the order of play,
+  following suit, the wind, the tricks, the chains, the scores and the winner against a separate plain
+  model. It also checks that the computers chose from their own hands, and that no hand is dealt again.
+- That through the whole lobby, a player and an onlooker are sent the same bytes when the cards that
+  the player hasn't seen are moved around.
+- Everything between the tables and the sockets: names, finding a table, outboxes, and the limits on
+  lines and silence.
+- That the server keeps a game moving when someone leaves, goes silent or stops reading, and races for
+  a name, a seat or the last moment of a turn.
 - That a computer beats random play, and that the built server runs 100 games at once.
 
 Games are kept only in memory, and the connection isn't encrypted.
