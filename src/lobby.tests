@@ -70,6 +70,23 @@ test "whatever guests do, each sits where the lobby thinks, and nothing outlasts
   })
 }
 
+test "a new game doesn't wait for the timekeeper behind tables that have closed"
+    with Shared = new() {
+  shared_state.change(Shared, (lobby, tx) => {
+    for guest in Guest.all { expect lobby.arrive(edit tx, guest.name) }
+  })
+
+  for _ in 0..100 {
+    attempt(:bob, :open(4))
+    attempt(:bob, :leave)
+  }
+
+  attempt(:ann, :start)
+  shared_state.change(Shared, (lobby, _) => {
+    expect lobby.next_unwatched() == lobby.table_of("ann")
+  })
+}
+
 // Answers the shuffle's draws so that it comes out with these decks, one after another.
 shared type StackedShuffles { draws: Deque<Int> }
 
