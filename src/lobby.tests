@@ -49,7 +49,8 @@ fn Lobby.is_consistent(self) -> Bool {
     seated += people.size
   }
 
-  seated == @seating.size()
+  // However far behind the timekeeper is, a table waits only behind others that are open.
+  seated == @seating.size() and @unwatched.size() <= @tables.size()
 }
 
 test "whatever guests do, each sits where the lobby thinks, and nothing outlasts them" (
@@ -66,7 +67,10 @@ test "whatever guests do, each sits where the lobby thinks, and nothing outlasts
 
   shared_state.change(Shared, (lobby, tx) => {
     for guest in Guest.all { lobby.depart(edit tx, guest.name) }
-    expect lobby.tables.is_empty() and lobby.seating.is_empty()
+
+    // This names every field, so a new one has to be accounted for here.
+    Lobby { guests: _, tables, seating, unwatched, next_table: _ } = lobby
+    expect tables.is_empty() and seating.is_empty() and unwatched.is_empty()
   })
 }
 
