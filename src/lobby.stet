@@ -1,6 +1,6 @@
 // The state that all connections share. A change runs on a draft, so if it fails or panics, the
 // state stays as it was and the other connections carry on.
-import shared_state { Queue, SharedState, Table, Tx, Visitor }
+import shared_state { KeyQueue, SharedState, Table, Tx, Visitor }
 import tasks
 import ./board { SeatCount }
 import ./card_table { CardTable, Refused }
@@ -19,7 +19,7 @@ pub type Lobby {
   pub guests: Guests = Guests(),
   tables: Table<Int, CardTable> = Table(),  // Each has at least one person.
   seating: Table<Text, Int> = Table(),      // the table of each seated guest, by their name's key
-  unwatched: Queue<Int> = Queue(),          // new tables, which the timekeeper has yet to pick up
+  unwatched: KeyQueue<Int> = KeyQueue(),    // open tables that the timekeeper has yet to pick up
   next_table: Int = 1,
 }
 
@@ -147,6 +147,10 @@ fn Lobby.change_table<E>(edit self, edit tx: Tx, id: Int, change: fn(edit CardTa
   edit card_table = @tables.at_to_edit(id)
   change(edit card_table)
   for message in card_table.take_mail() { @guests.tell(edit tx, message.to, message.lines) }
-  if card_table.seats.people().is_empty() { @tables.remove(id) }
+  if card_table.seats.people().is_empty() {
+    @tables.remove(id)
+    @unwatched.remove(id)
+  }
+
   tx.wake_all(table_changed.derive(id))
 }
