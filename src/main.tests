@@ -141,6 +141,18 @@ test "when three guests race for two seats, one is turned away" with scenarios {
   })
 }
 
+test "a stranger who keeps joining and leaving can't get the host cut off, or keep a friend out"
+    with scenarios {
+  with_server(() => {
+    arrive(["Ann", "Bob", "Mal"])
+    _ = send("Ann", "open 3")
+    _ = write_bytes("Mal", "join Ann\nleave\n".repeat(1000), 1s)
+    expect receive("Ann").count("You fell too far behind") == 0
+    expect send("Bob", "join Ann").starts_with("Bob sits down. At the table: Ann, Bob (2 of 3")
+    expect send("Ann", "start").contains("In order of play: Ann, Bob, King Boreas.")
+  })
+}
+
 test "a long list of tables is cut short" with scenarios {
   with_server(() => {
     for i in 0..22 { _ = send("guest{i}", "guest{i}\nopen") }
