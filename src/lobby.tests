@@ -74,6 +74,38 @@ test "whatever guests do, each sits where the lobby thinks, and nothing outlasts
   })
 }
 
+const bobs_steps: List<Step> = [
+  :open(:bob, 3),
+  :join(:bob, friend: :ann),
+  :start(:bob),
+  :look(:bob),
+  :leave(:bob),
+  :reconnect(:bob),
+  :try_every_card(:bob),
+]
+
+test "whatever another guest does over and over, a guest is sent only a little at once"
+    with Shared = new() {
+  shared_state.change(Shared, (lobby, tx) => {
+    for guest in Guest.all { expect lobby.arrive(edit tx, guest.name) }
+  })
+
+  // Ann is the host or joins one, and the game may have started.
+  host = each(Guest.ann, :bob, :cat)
+  attempt(host, :open(4))
+  for guest in [Guest.ann, :bob] { attempt(guest, :join(host.name)) }
+  if each(false, true) { attempt(host, :start) }
+  _ = take_text("ann")
+
+  (first, second) = (each(bobs_steps), each(bobs_steps))
+  for _ in 0..100 {
+    take_step(first)
+    take_step(second)
+  }
+
+  expect take_text("ann").size <= 8 << 10
+}
+
 test "a new game doesn't wait for the timekeeper behind tables that have closed"
     with Shared = new() {
   shared_state.change(Shared, (lobby, tx) => {
