@@ -19,11 +19,14 @@
 4. Nobody sees my hand. A computer chooses from only what a person in its seat could see.
 5. My chain loses vanes only when a vane that I win tangles it, and I score for what's left on it.
 6. Nobody can hold up my game by leaving, going silent or not reading.
+7. Nobody can get me cut off, or stop the computers at my table, by repeating a command.
 
 ## Other rules
 - A name is 1 to 16 ASCII letters or digits, and is held until its connection ends. Case doesn't tell
   names apart, and `quit` isn't one. There are no accounts.
 - Anyone may join a table that has a free seat and no game under way. `tables` lists the oldest 20.
+- Before a game, a guest is told of up to 20 comings and goings at once, and then of one every 5
+  seconds. If there are more, they're told to type `look`. Nobody is refused a seat for this.
 - The host is whoever has sat there longest, and only the host starts a game, even at a full table.
 - People play in the order in which they sat down, and then the computers. The host leads the first
   round, and the next seat leads each later one.

@@ -71,7 +71,7 @@ pub fn CardTable.join(edit self, name: Str) fails Refused {
 
   if not @seats.has_room() { fail Refused { why: "That table is full." } }
   @seats.monarchs.push(Monarch { name })
-  @announce("{name} sits down. {@seats.roll_call()}")
+  @mail.append(mail.seating_news(@seats, name, "sits down"))
 }
 
 pub fn CardTable.leave(edit self, name: Str) {
@@ -94,7 +94,7 @@ pub fn CardTable.leave(edit self, name: Str) {
   }
 
   _ = @seats.monarchs.remove(seat)
-  if not @seats.people().is_empty() { @announce("{name} leaves. {@seats.roll_call()}") }
+  if not @seats.people().is_empty() { @mail.append(mail.seating_news(@seats, name, "leaves")) }
 }
 
 pub fn CardTable.start(edit self, name: Str) fails Refused {

@@ -140,13 +140,22 @@ fn Lobby.change_table<E>(edit self, edit tx: Tx, id: Int, change: fn(edit CardTa
     fails E {
   // Each message goes to the guest that it's addressed to.
   claim before Guests.tell(_, _, to, lines) {
-    last CardTable.take_mail returned taken
-      and taken.any(message => message.to == to and message.lines == lines)
+    last CardTable.take_mail returned taken and taken.any(message => {
+      message.to == to
+        and (lines == message.lines or (message.is_news and lines == guests.too_much_news))
+    })
   }
 
   edit card_table = @tables.at_to_edit(id)
   change(edit card_table)
-  for message in card_table.take_mail() { @guests.tell(edit tx, message.to, message.lines) }
+  for message in card_table.take_mail() {
+    if message.is_news {
+      @guests.tell_news(edit tx, message.to, message.lines)
+    } else {
+      @guests.tell(edit tx, message.to, message.lines)
+    }
+  }
+
   if card_table.seats.people().is_empty() {
     @tables.remove(id)
     @unwatched.remove(id)

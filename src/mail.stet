@@ -6,10 +6,17 @@ import ./game { Game }
 import ./seats { Seats }
 import ./words
 
-pub data Message { to: Text, lines: Text }
+// News can be caused by others at any rate, so a guest who gets too much of it is spared some.
+pub data Message { to: Text, lines: Text, is_news: Bool = false }
 
 pub fn to_all(seats: Seats, lines: Str) -> List<Message> {
   seats.people().map(name => Message { to: name, lines })
+}
+
+// Tells those who wait for a game that `name` has come or gone, and who is there now.
+pub fn seating_news(seats: Seats, name: Str, event: Str) -> List<Message> {
+  lines = "{name} {event}. {seats.roll_call()}"
+  seats.people().map(to => Message { to, lines, is_news: to != name })
 }
 
 // Tells of a card that was just played to `before`, and of the scores if that ended the round.

@@ -153,6 +153,32 @@ test "a stranger who keeps joining and leaving can't get the host cut off, or ke
   })
 }
 
+test "a guest hears of 20 comings and goings at once, then one each 5 seconds, and all of a game"
+    with scenarios {
+  with_server(() => {
+    arrive(["Ann", "Bob", "Cat"])
+    _ = send("Ann", "open 3")
+    replies = tasks.map(["Bob", "Cat"], name => send(name, "join Ann\nleave\n".repeat(30) + "look"))
+    for at, name in ["Bob", "Cat"] { expect replies[at].count("{name} sits down.") == 30 }
+    news = receive("Ann")
+    expect news.count("At the table:") == 20
+    expect news.ends_with("Type look to see who's here.\n") and news.count("Type look") == 1
+
+    wait(5s)
+    _ = send("Bob", "join Ann")
+    expect receive("Ann").starts_with("Bob sits down. At the table: Ann, Bob (2 of 3 seats).\n")
+    _ = send("Cat", "join Ann")
+    expect receive("Ann").starts_with("There's too much coming and going to announce.")
+    expect send("Ann", "look").starts_with("At the table: Ann, Bob, Cat (3 of 3 seats).\n")
+    _ = send("Cat", "leave")
+    expect receive("Ann").starts_with("There's too much coming and going to announce.")
+
+    expect send("Ann", "start").contains("Your turn.")
+    _ = send("Bob", "leave")
+    expect receive("Ann") == "Bob leaves. A computer takes over as Bob's regent.\n"
+  })
+}
+
 test "a long list of tables is cut short" with scenarios {
   with_server(() => {
     for i in 0..22 { _ = send("guest{i}", "guest{i}\nopen") }

@@ -152,7 +152,7 @@ proof fn inbox_joins(messages: [Message], more: [Message], viewer: Str) {
 
 proof fn same_one_by_one(a: [Message], b: [Message], viewer: Str) {
   claim if a.size == b.size and every at, message in a {
-    message.to == b[at].to and if message.to == viewer { message.lines == b[at].lines }
+    message.to == b[at].to and if message.to == viewer { message == b[at] }
   } {
     inbox(a, viewer) == inbox(b, viewer)
   }
