@@ -56,7 +56,13 @@ pub fn CardTable.new(seat_count: SeatCount) -> CardTable {
   CardTable { seats: Seats { count: seat_count }, turn_began: Clock.monotonic() }
 }
 
-pub fn CardTable.take_mail(edit self) -> List<Message> { replace(edit @mail, []) }
+pub fn CardTable.take_mail(edit self) -> List<Message> {
+  // The lobby gets the very mail that privacy.stet is about, and gets it once.
+  claim result == old @mail and @mail.is_empty()
+  claim @seats == old @seats and @game == old @game
+
+  replace(edit @mail, [])
+}
 
 fn CardTable.announce(edit self, lines: Str) { @mail.append(mail.to_all(@seats, lines)) }
 

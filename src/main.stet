@@ -3,8 +3,9 @@ import cli
 import net
 import tasks
 import server/listener
+import ./card_table { CardTable }
 import ./game
-import ./lobby { Shared }
+import ./lobby { Lobby, Shared }
 import ./mail
 import ./talk
 import ./timekeeper
@@ -12,6 +13,23 @@ import ./words
 
 // A hand leaves its Game only to be shown to its holder, or for a computer to play from it.
 claim never uses game.Game.view except [mail.hand, mail.prompt, game.Game.computer_card]
+
+// Hands are read only by methods that privacy.stet covers. Cover a new one before listing it here.
+claim never uses game.Game.view except [
+  CardTable.look,
+  CardTable.start,
+  CardTable.play,
+  CardTable.play_for_seat,
+]
+
+claim never uses game.Game.refusal except [CardTable.play, CardTable.play_for_seat]
+
+// A guest looks and plays only through the function that's proved to use their own name.
+claim never uses CardTable.look except [Lobby.run]
+claim never uses CardTable.play except [Lobby.run]
+
+// The server plays a card only through the function that's proved to wait until it's due.
+claim never uses CardTable.play_for_seat except [Lobby.play_if_due]
 
 // Scores are shown only by the function that's proved to pair them with the right names.
 claim never uses words.standings except [mail.standings]
