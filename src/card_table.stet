@@ -71,6 +71,9 @@ pub fn CardTable.join(edit self, name: Str) fails Refused {
   claim succeeds == (old @game is none and (old @seats.monarchs).size < @seats.count)
   claim @game == old @game
 
+  // They take the next seat, and nobody else moves.
+  claim if succeeds { @seats.monarchs == old @seats.monarchs + [Monarch { name }] }
+
   if @game is not none {
     fail Refused { why: "That table is in the middle of a game." }
   }
@@ -93,6 +96,11 @@ pub fn CardTable.leave(edit self, name: Str) {
     }
   }
 
+  // Before a game, only they get up, and the others keep their order.
+  claim if @game is none {
+    @seats.monarchs == (old @seats.monarchs).without((old @seats).seat_of(name))
+  }
+
   seat = @seats.seat_of(name)
   if @game is not none {
     @seats.monarchs[seat] = Monarch { name: "{name}'s regent", is_computer: true }
@@ -107,6 +115,9 @@ pub fn CardTable.start(edit self, name: Str) fails Refused {
   // Nobody can throw in a game that's under way by starting another.
   claim if old @game is not none { fails and identical(self, old self) }
   claim if succeeds { @game is not none }
+
+  // The host can always start one otherwise, and nobody else can.
+  claim succeeds == (old @game is none and name == (old @seats).host())
 
   if @game is not none { fail Refused { why: "The game has already started." } }
   if name != @seats.host() {

@@ -35,7 +35,11 @@ pub fn Seats.seat_of(self, name: Str) -> Size {
     else panic("the lobby seated them here")
 }
 
-pub fn Seats.host(self) -> Text { @people()[0] }
+pub fn Seats.host(self) -> Text {
+  claim if @monarchs.first() is some(first) and not first.is_computer { result == first.name }
+
+  @people()[0]
+}
 
 pub fn Seats.roll_call(self) -> Text {
   hint = if @has_room() { ", and computers will take the empty seats" } else { "" }
