@@ -10,6 +10,18 @@
   clockwise.
 - **When does a chain tangle, and what does it score?** The spec doesn't say. README.md has the
   rules that were chosen, in which nothing is left to chance.
+- **Should a computer's timing be hidden too?** It thinks after its pause, and takes some 20
+  microseconds longer for each legal card that it holds. Someone on a very steady link could get a
+  weak hint of how many it has in the suit that was led. Thinking before the pause would hide that.
+- **Should a late card be refused?** If my time runs out and the computer's pick wins the trick, the
+  card that I was typing counts as my lead to the next one. The server can't tell that it was late,
+  but could refuse cards for a second or two after a miss.
+- **Should a host be able to keep people out, or be replaced?** A stranger can take any free seat and
+  stay in it, and a silent host keeps a table from starting for up to 30 minutes. The others' only
+  remedy is to open another table.
+- **What should happen to a game if a bug panics while the server plays a card?** No input is known
+  to do that. It would be logged, and that game would stand still, with nothing said to its players,
+  until they left. Other tables carry on. The server could end the game and say so instead.
 
 ## What must always hold
 1. The trick goes to the card closest around the compass to the final wind, and a tie goes to the
@@ -33,7 +45,8 @@
 - A game starts in a north wind, which then carries over between tricks and rounds.
 - The cards that aren't dealt stay unseen, and each round has a new shuffle.
 - With two or more people at a table, a turn lasts 90 seconds, and then a computer picks the card.
-  After such a miss it lasts 15 seconds, until that person plays a card. Someone alone has no limit.
+  After such a miss it lasts 15 seconds, until that person plays a card. Someone alone has no turn
+  limit, but is still disconnected after 30 silent minutes.
 - A computer takes over from a person who leaves or is cut off, for the rest of the game. They can't
   return to the seat, since a name doesn't show that it's the same person.
 - After a game, the computers get up and the people stay seated. A table closes when its last person

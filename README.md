@@ -57,7 +57,8 @@ These hold for every call that returns. That the code never panics is only teste
   same whatever the others hold, given the same face-up play and the same hand of its own.
 - What a table tells you doesn't depend on anyone else's hand. If you're dealt the same hands, the
   same people come and go and the same cards are played, then every message, refusal and `look` is the
-  same, byte for byte (src/privacy.stet). This says nothing of how long a reply takes.
+  same, byte for byte (src/privacy.stet). This says nothing of how long a reply takes, and a
+  computer does think slightly longer when it has more cards to choose from.
 - The lobby looks and plays under the name that it's given, and passes a table's message only to the
   guest that it's addressed to. The proofs stop there. That a connection goes by its own name and is
   sent only that name's messages is only tested, as are the lobby's own replies.
@@ -69,6 +70,10 @@ These hold for every call that returns. That the code never panics is only teste
 - A computer takes the seat of someone who leaves a game, and the game is otherwise as it was. Nobody
   can join a game that's under way, or start another over it.
 
+**Seats**
+- Before a game, a newcomer takes the next seat, and when someone leaves the others keep their order.
+  The person in the first seat can start the game, and nobody else can.
+
 ## What's only tested
 - That the shuffle puts each card in each place about equally often.
 - The wording. A referee reads whole games as each player was sent them, and checks the order of play,
@@ -76,8 +81,9 @@ These hold for every call that returns. That the code never panics is only teste
   model. It also checks that the computers chose from their own hands, and that no hand is dealt again.
 - That through the whole lobby, a player and an onlooker are sent the same bytes when the cards that
   the player hasn't seen are moved around.
-- Everything between the tables and the sockets: names, finding a table, outboxes, and the limits on
-  lines and silence.
+- Everything between the tables and the sockets: reading commands, names, finding a table, outboxes,
+  and the limits on lines and silence.
+- That a guest who repeats commands can't flood another guest, or leave work piling up in the lobby.
 - That the server keeps a game moving when someone leaves, goes silent or stops reading, and races for
   a name, a seat or the last moment of a turn.
 - That a computer beats random play, and that the built server runs 100 games at once.
