@@ -124,15 +124,15 @@ test "a new game doesn't wait for the timekeeper behind tables that have closed"
 }
 
 // Answers the shuffle's draws so that it comes out with these decks, one after another.
-shared type StackedShuffles { draws: Deque<Int> }
+pub shared type StackedShuffles { draws: Deque<Int> }
 
-StackedShuffles is Random {
+pub StackedShuffles is Random {
   fn below(edit self, _n: Int) -> Int { @draws.pop_front() else panic("every deck was dealt") }
 
   fn bytes(self, _n: Int) -> List<u8> { panic("a shuffle draws numbers") }
 }
 
-fn stacked(decks: [List<Card>]) -> StackedShuffles {
+pub fn stacked(decks: [List<Card>]) -> StackedShuffles {
   var draws = Deque<Int>()
   for wanted in decks {
     var order = copy cards.deck

@@ -1,7 +1,7 @@
 // These tests run the real main on a simulated network and clock, so a wait takes no time and a
 // race can be repeated.
 import tasks
-import server/scenarios { checkpoint, close, send_sigterm, wait, write_bytes }
+import server/scenarios { Checkpoint, checkpoint, close, send_sigterm, wait, write_bytes }
 import ./cards { Card }
 import ./referee
 
@@ -396,7 +396,7 @@ test "after a miss a turn lasts 15 seconds, whatever cards are refused, until th
     _ = receive("Ann")
     wait(91s)
     _ = receive("Ann")
-    held = cards_in(next_prompt("Ann", other: "Bob"))
+    held = cards_in(next_prompt("Ann", others: ["Bob"]))
     unheld = cards.deck.first_where(card => not held.has(card)) else panic("a hand is small")
     wait(13s)
     expect send("Ann", unheld.label()) == "You don't have {unheld.label()}.\n"
@@ -465,18 +465,21 @@ test "playing a card wins back the full time" with scenarios {
     _ = receive("Ann")
     wait(91s)
     _ = receive("Ann")
-    _ = send("Ann", offered(next_prompt("Ann", other: "Bob"))[0])
-    _ = next_prompt("Ann", other: "Bob")
+    _ = send("Ann", offered(next_prompt("Ann", others: ["Bob"]))[0])
+    _ = next_prompt("Ann", others: ["Bob"])
     wait(80s)
     expect receive("Ann") == ""
   })
 }
 
-// Plays for `other` until it's this guest's turn.
-fn next_prompt(name: Str, other: Str) -> Text {
+// Plays for `others` until it's this guest's turn.
+fn next_prompt(name: Str, others: [Str]) -> Text {
   for _ in 0..100 {
-    text = receive(other)
-    if text.contains("Your turn.") { _ = write_bytes(other, "{offered(text)[0]}\n", 0s) }
+    for other in others {
+      text = receive(other)
+      if text.contains("Your turn.") { _ = write_bytes(other, "{offered(text)[0]}\n", 0s) }
+    }
+
     own = receive(name)
     if own.contains("Your turn.") { return own }
   }
@@ -501,6 +504,139 @@ test "a card that arrives as time runs out isn't played twice" with scenarios {
     wait(90s - Duration.from_ms(checkpoint().at - began.at + each(-1, 0, 1)))
     _ = simulate(only: [], () => send("Ann", card))
     expect receive("Bob").count("Ann plays") == 1
+  })
+}
+
+// Every round has the same deal. The first seat's only gale is S3, the second's is W3, and the
+// third has ENE3 and E3.
+fn with_known_deal(scenario: fn()) {
+  var deck = copy cards.deck
+  for (at, label) in [(0, "S3"), (9, "W3"), (18, "ENE3"), (19, "E3")] {
+    deck.swap(at, deck.find(cards.one(label)) else panic("the deck is whole"))
+  }
+
+  scenarios.run(
+    () => {
+      with Random = lobby.stacked(List.filled(4, deck)) { main() }
+    },
+    settings: ["--listen", "127.0.0.1:8090"],
+    scenario,
+  )
+}
+
+// Returns what this guest is sent, the moment that `text` is part of it.
+fn read_until(name: Str, text: Str) -> Text {
+  reply = scenarios.write_bytes_until(name, "", 30m, so_far => so_far.bytes().contains(text))
+  expect reply.bytes().contains(text)
+  reply.bytes().utf8_lossy()
+}
+
+fn wait_until(since: Checkpoint, elapsed: Duration) {
+  wait(elapsed - Duration.from_ms(checkpoint().at - since.at))
+}
+
+// Cat is last to the first trick and runs out of time, and the computer's ENE3 wins it. Returns
+// when her turn began, which is 90 seconds before the miss.
+fn have_cat_miss() -> Checkpoint {
+  start_game(3, ["Ann", "Bob", "Cat"])
+  _ = send("Ann", "S3")
+  began = checkpoint()
+  _ = send("Bob", "W3")
+  wait_until(began, 90s)
+  for name in ["Ann", "Bob", "Cat"] {
+    expect receive(name).contains("Cat hooks the ENE vane with ENE3.")
+  }
+
+  began
+}
+
+const too_late_to_lead = "Too late. A computer played ENE3 for you.\nIt's your turn again. Send your card in a few seconds.\n"
+
+// The latest card that this guest is said to have played.
+fn last_card(text: Str, name: Str) -> Text {
+  line = text.lines().last_where(line => line.starts_with("{name} plays ")) else panic("no card")
+  cards_in(line)[0].label()
+}
+
+test "a card that's sent just after a miss isn't led to the next trick" with scenarios {
+  with_known_deal(() => {
+    wait_until(have_cat_miss(), 91s)
+    expect send("Cat", "E3") == too_late_to_lead
+    expect receive("Ann") == "" and receive("Bob") == ""
+    expect offered(send("Cat", "look")).has("E3")
+  })
+}
+
+test "from 3 seconds after a miss a card is played, and wins back the full time" with scenarios {
+  with_known_deal(() => {
+    began = have_cat_miss()
+    for elapsed in [91s, 92.9s] {
+      wait_until(began, elapsed)
+      expect send("Cat", "E3") == too_late_to_lead
+    }
+
+    wait_until(began, each(93s, 93.1s))
+    expect send("Cat", "E3").starts_with("Cat plays E3.")
+    _ = next_prompt("Cat", others: ["Ann", "Bob"])
+    wait(89s)
+    expect receive("Cat") == ""
+    wait(1s)
+    expect receive("Cat").starts_with("Cat is out of time")
+  })
+}
+
+test "a late card wins no time, and each miss has 3 seconds of its own" with scenarios {
+  with_known_deal(() => {
+    began = have_cat_miss()
+    wait_until(began, 91s)
+    expect send("Cat", "E3") == too_late_to_lead
+    wait_until(began, 104.8s)
+    expect receive("Cat") == ""
+    wait_until(began, 105s)
+    text = receive("Cat")
+    expect text.starts_with("Cat is out of time")
+    wait_until(began, 106s)
+    expect send("Cat", "E3") == "Too late. A computer played {last_card(text, "Cat")} for you.\n"
+  })
+}
+
+test "a card is too late even if it's unheld and out of turn, and others play on" with scenarios {
+  with_known_deal(() => {
+    start_game(3, ["Ann", "Bob", "Cat"])
+    wait(91s)
+    played = last_card(receive("Ann"), "Ann")
+    expect send("Ann", "E3") == "Too late. A computer played {played} for you.\n"
+    card = offered(receive("Bob"))[0]
+    expect send("Bob", card).starts_with("Bob plays {card}.")
+  })
+}
+
+// Lets every turn run out until `text` is sent. Returns who missed last, and their card.
+fn miss_turns_until(text: Str) -> (Text, Text) {
+  transcript = read_until("Ann", text)
+  for name in ["Bob", "Cat"] { _ = receive(name) }
+  line = transcript.lines().last_where(line => line.contains("out of time")) else panic("no miss")
+  name = line.cut(' ').0
+  (Text(name), last_card(transcript, name))
+}
+
+test "the 3 seconds after a miss carry into the next round, and end with the game" with scenarios {
+  with_known_deal(() => {
+    start_game(3, ["Ann", "Bob", "Cat"])
+    (last_in_round, played) = miss_turns_until("== Round 2")
+    wait(1s)
+    expect send(last_in_round, "E3").starts_with("Too late. A computer played {played} for you.\n")
+
+    (last_in_game, _) = miss_turns_until("Game over")
+    ended = checkpoint()
+    wait(1s)
+    expect send(last_in_game, "E3") == "The game hasn't started.\n"
+    _ = send("Ann", "start")
+    for (name, card) in [("Ann", "S3"), ("Bob", "W3"), ("Cat", "E3")] {
+      expect send(name, card).contains("{name} plays {card}.")
+    }
+
+    expect checkpoint().at - ended.at < 2000
   })
 }
 
