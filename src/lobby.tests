@@ -255,3 +255,76 @@ test "a guest is sent the same bytes, whatever the others hold" (seat_count: Sea
   expect by_player.contains("Your hand:")
   expect script.with_other_hands(seat, edit rng).seen_from(seat) == (by_player, by_outsider)
 }
+
+// A miss, as someone who watches the game would note it down.
+type SeenMiss { label: Text, at: MonotonicTime }
+
+fn note_misses(edit misses: Map<Text, SeenMiss>, text: Str) {
+  lines = text.lines()
+  for at, line in lines {
+    if line.contains("Game over") { misses = Map() }
+    if line.contains("is out of time") {
+      name = line.cut(' ').0
+      label = lines[at..].filter_map(later => later.strip_prefix("{name} plays "))[0].cut('.').0
+      misses[name] = SeenMiss { label, at: Clock.monotonic() }
+    }
+  }
+}
+
+// Sends a card, which is often a legal one, and checks what comes of it.
+fn check_card_from(name: Str, miss: SeenMiss?, edit rng: random.Rng) {
+  expect refusal(name, :look) == ""
+  offered = take_text(name)
+    .lines()
+    .filter_map(line => if line.words().list() is [card, "wind", ..] {
+      cards.parse(card)
+    } else {
+      none
+    })
+
+  card = rng.choice(offered + rng.sample(cards.deck, 4)) else panic("there are cards")
+  before = shared_state.read(Shared, lobby => copy lobby.tables.at(1))
+  why = refusal(name, :play(card))
+  if miss is some(seen) and Clock.monotonic() - seen.at < 3s {
+    advice = if offered.is_empty() {
+      ""
+    } else {
+      "\nIt's your turn again. Send your card in a few seconds."
+    }
+
+    expect why == "Too late. A computer played {seen.label} for you.{advice}"
+    expect shared_state.read(Shared, lobby => lobby.tables.at(1) == before)
+    for guest in Guest.all { expect take_text(guest.name) == "" }
+  } else {
+    expect (why == "") == offered.has(card) and not why.contains("Too late")
+  }
+}
+
+test "whoever misses and whenever, just their cards of the next 3 seconds are too late" (seed: u32)
+    with Shared = new() {
+  var rng = random.new(seed), misses = Map<Text, SeenMiss>()
+  shared_state.change(Shared, (lobby, tx) => {
+    for guest in Guest.all { expect lobby.arrive(edit tx, guest.name) }
+  })
+
+  players = Guest.all[..2 + rng.below(2)]
+  attempt(:ann, :open(3))
+  for guest in players { attempt(guest, :join("ann")) }
+
+  // A game has 81 cards, and Ann starts the next at once.
+  var cards_played = 0
+  while cards_played < 90 {
+    attempt(:ann, :start)
+    :at(due) = shared_state.read(Shared, lobby => lobby.alarm(1, 1s)) else panic("a turn is timed")
+    pause = rng.choice([0s, 1ms, 1s, 2999ms, 3s, 90s, 90s, 90s, 90s]) else panic("there are pauses")
+    _ = tasks.sleep(min(pause, due - Clock.monotonic()))
+    shared_state.change(Shared, (lobby, tx) => lobby.play_if_due(edit tx, 1, 1s))
+    text = take_text("ann")
+    note_misses(edit misses, text)
+    cards_played += text.count(" plays ")
+    for guest in Guest.all { _ = take_text(guest.name) }
+
+    sender = rng.choice(players) else panic("there are players")
+    check_card_from(sender.name, misses.get(sender.name), edit rng)
+  }
+}
