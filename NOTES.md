@@ -13,9 +13,6 @@
 - **Should a computer's timing be hidden too?** It thinks after its pause, and takes some 20
   microseconds longer for each legal card that it holds. Someone on a very steady link could get a
   weak hint of how many it has in the suit that was led. Thinking before the pause would hide that.
-- **Should a late card be refused?** If my time runs out and the computer's pick wins the trick, the
-  card that I was typing counts as my lead to the next one. The server can't tell that it was late,
-  but could refuse cards for a second or two after a miss.
 - **Should a host be able to keep people out, or be replaced?** A stranger can take any free seat and
   stay in it, and a silent host keeps a table from starting for up to 30 minutes. The others' only
   remedy is to open another table.
@@ -32,6 +29,8 @@
 5. My chain loses vanes only when a vane that I win tangles it, and I score for what's left on it.
 6. Nobody can hold up my game by leaving, going silent or not reading.
 7. Nobody can get me cut off, or stop the computers at my table, by repeating a command.
+8. A card that I send within 3 seconds of missing my turn is never played, and costs me nothing. The
+   3 seconds end with the game.
 
 ## Other rules
 - A name is 1 to 16 ASCII letters or digits, and is held until its connection ends. Case doesn't tell
@@ -47,6 +46,9 @@
 - With two or more people at a table, a turn lasts 90 seconds, and then a computer picks the card.
   After such a miss it lasts 15 seconds, until that person plays a card. Someone alone has no turn
   limit, but is still disconnected after 30 silent minutes.
+- A card that's too late, held or not and in turn or not, gets `Too late. A computer played ENE3 for
+  you.`, with the card that was played. If it's that person's turn, `It's your turn again. Send your
+  card in a few seconds.` follows. Nobody else is told, and other commands work as usual.
 - A computer takes over from a person who leaves or is cut off, for the rest of the game. They can't
   return to the seat, since a name doesn't show that it's the same person.
 - After a game, the computers get up and the people stay seated. A table closes when its last person

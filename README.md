@@ -19,6 +19,10 @@ Each turn shows what your legal cards would do, and you answer with one, such as
       W2    wind to SSW  Queen Zephyra wins
     Your turn. Follow with a breeze.
 
+If other people are waiting and your time runs out, a computer picks your card. For the next 3 seconds
+any card that you send is refused, so that one meant for that turn isn't played to the next trick. The
+3 seconds carry into the next round, and end with the game.
+
 ## The game
 - **Cards.** Each of the 48 has one of 16 compass points and one of three gusts, as in `NNE2`. The
   gusts are the suits: 1 is a puff, 2 a breeze and 3 a gale. You're dealt nine, and must follow suit
@@ -39,8 +43,8 @@ These hold for every call that returns. That the code never panics is only teste
 **The rules**
 - A trick goes to the card closest around the compass to the final wind, and a tie to the earlier card.
 - A play is accepted exactly when it's that player's turn, the card is in their hand, and it follows
-  suit or can't. The card then leaves that hand, and no other hand changes. A refused play changes
-  nothing at the table.
+  suit or can't, unless they missed a turn less than 3 seconds ago. The card then leaves that hand, and
+  no other hand changes. A refused play changes nothing at the table.
 - Every card swings the wind by exactly its gust: toward its point, past it if it overshoots, and
   clockwise if it's dead on or dead opposite.
 - Only the winner's chain changes in a trick. It grows or tangles just as described above, and a
@@ -56,9 +60,9 @@ These hold for every call that returns. That the code never panics is only teste
 - The card that the table plays for a computer, or for someone who's out of time, is legal. It's the
   same whatever the others hold, given the same face-up play and the same hand of its own.
 - What a table tells you doesn't depend on anyone else's hand. If you're dealt the same hands, the
-  same people come and go and the same cards are played, then every message, refusal and `look` is the
-  same, byte for byte (src/privacy.stet). This says nothing of how long a reply takes, and a
-  computer does think slightly longer when it has more cards to choose from.
+  same people come and go and the same cards are played at the same times, then every message, refusal
+  and `look` is the same, byte for byte (src/privacy.stet). This says nothing of how long a reply
+  takes, and a computer does think slightly longer when it has more cards to choose from.
 - The lobby looks and plays under the name that it's given, and passes a table's message only to the
   guest that it's addressed to. The proofs stop there. That a connection goes by its own name and is
   sent only that name's messages is only tested, as are the lobby's own replies.
@@ -66,7 +70,9 @@ These hold for every call that returns. That the code never panics is only teste
 **Time**
 - If others are waiting for a person, the turn falls due after 90 seconds, or 15 after a miss. Only a
   card or a new game restarts that clock, and the server plays no card before it's due. That it does
-  play one then, notes the miss, and gives the next turn its full time is only tested.
+  play one then, and gives the next turn its full time, is only tested.
+- A miss is noted with the card that was played and the clock's time. That person's next accepted card
+  clears it, and nobody else's card does. That a new game clears it too is only tested.
 - A computer takes the seat of someone who leaves a game, and the game is otherwise as it was. Nobody
   can join a game that's under way, or start another over it.
 

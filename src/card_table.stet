@@ -5,10 +5,13 @@ import ./board { Board, SeatCount }
 import ./cards { Card }
 import ./game { Game }
 import ./mail { Message }
-import ./seats { Monarch, Seats }
+import ./seats { Miss, Monarch, Seats }
 
 const turn_limit = 90s
 const turn_limit_after_miss = 15s  // so that someone who has wandered off doesn't cost 90 s a trick
+
+// A card that comes this soon after a miss was probably meant for the turn that was missed.
+const late_card_window = 3s
 
 // Why a command can't be carried out, in words for the guest who gave it.
 pub data Refused { why: Text }
@@ -136,7 +139,7 @@ fn opening(seats: Seats) -> Text {
   "{order}\nYou each have {turn_limit.seconds()} seconds for a turn."
 }
 
-pub fn CardTable.play(edit self, name: Str, card: Card) fails Refused {
+pub fn CardTable.play(edit self, name: Str, card: Card, now: MonotonicTime) fails Refused {
   // It's the card that they named, played from their own seat.
   claim before Game.play(game, seat, played) {
     game == old @game
@@ -145,26 +148,44 @@ pub fn CardTable.play(edit self, name: Str, card: Card) fails Refused {
       and (old @seats.monarchs)[seat].name == name
   }
 
-  // It's accepted whenever the rules allow it, and a refusal changes nothing, not even the clock.
+  // It's accepted whenever the rules allow it, unless they missed a turn less than 3 seconds ago.
   claim succeeds
-    == (old @game is some(game) and game.refusal((old @seats).seat_of(name), card) is none)
+    == (old @game is some(game)
+      and game.refusal((old @seats).seat_of(name), card) is none
+      and if (old @seats.monarchs)[(old @seats).seat_of(name)].miss is some(miss) {
+        now >= miss.at + 3s
+      })
+
+  // While the game lasts, it clears their own miss and nobody else's.
+  claim if succeeds and @game is not none {
+    sets_miss(old @seats, (old @seats).seat_of(name), none, @seats)
+  }
+
+  // A refusal changes nothing, not even the clock.
   claim if fails refused {
-    (old self).objection(name, card) == refused.why and identical(self, old self)
+    (old self).objection(name, card, now) == refused.why and identical(self, old self)
   }
 
   claim if succeeds {
-    (old self).objection(name, card) is none
+    (old self).objection(name, card, now) is none
       and is_play((old self).after_card_from(name), card, self)
   }
 
-  if @objection(name, card) is some(why) { fail Refused { why } }
+  if @objection(name, card, now) is some(why) { fail Refused { why } }
   self = @after_card_from(name)
   @play_card(card)
 }
 
-fn CardTable.objection(self, name: Str, card: Card) -> Text? {
+fn CardTable.objection(self, name: Str, card: Card, now: MonotonicTime) -> Text? {
   playing = @game else return "The game hasn't started."
-  match try playing.refusal(@seats.seat_of(name), card) {
+  seat = @seats.seat_of(name)
+  if @seats.monarchs[seat].miss is some(miss) and now < miss.at + late_card_window {
+    too_late = "Too late. A computer played {miss.card.label()} for you."
+    if seat != playing.board.turn() { return too_late }
+    return "{too_late}\nIt's your turn again. Send your card in a few seconds."
+  }
+
+  match try playing.refusal(seat, card) {
     :not_your_turn => "It's {@seats.names()[playing.board.turn()]}'s turn."
     :not_in_hand => "You don't have {card.label()}."
     :must_follow_suit => "You must follow suit with a {playing.board.trick[0].gust.name}."
@@ -174,7 +195,7 @@ fn CardTable.objection(self, name: Str, card: Card) -> Text? {
 // Playing a card wins back the full time for a turn.
 fn CardTable.after_card_from(take self, name: Str) -> CardTable {
   seat = @seats.seat_of(name)
-  @seats.monarchs[seat].missed_last_turn = false
+  @seats.monarchs[seat].miss = none
   self
 }
 
@@ -190,7 +211,7 @@ pub fn CardTable.due(self, pause: Duration) -> MonotonicTime? {
     if monarch.is_computer {
       result == @turn_began + pause
     } else if @seats.monarchs.count(other => not other.is_computer) > 1 {
-      result == @turn_began + if monarch.missed_last_turn { 15s } else { 90s }
+      result == @turn_began + if monarch.miss is not none { 15s } else { 90s }
     } else {
       result is none
     }
@@ -208,10 +229,10 @@ pub fn CardTable.due(self, pause: Duration) -> MonotonicTime? {
   monarch = @seats.monarchs[(try @game).board.turn()]
   if monarch.is_computer { return @turn_began + pause }
   if @seats.people().size == 1 { return none }  // Nobody else is waiting.
-  @turn_began + if monarch.missed_last_turn { turn_limit_after_miss } else { turn_limit }
+  @turn_began + if monarch.miss is not none { turn_limit_after_miss } else { turn_limit }
 }
 
-pub fn CardTable.play_for_seat(edit self) {
+pub fn CardTable.play_for_seat(edit self, now: MonotonicTime) {
   // It plays the computer's card, which depends on no other hand (`other_hands_are_hidden`).
   claim before Game.play(game, _, card) {
     game == old @game and not game.board.is_round_over() and card == game.computer_card()
@@ -220,18 +241,44 @@ pub fn CardTable.play_for_seat(edit self) {
   claim Game.play returned _
   claim old @game is some(game)
     and not game.board.is_round_over()
-    and is_play((old self).after_timeout(), game.computer_card(), self)
+    and is_play(
+      (old self).after_timeout(Miss { card: game.computer_card(), at: now }),
+      game.computer_card(),
+      self,
+    )
 
-  self = @after_timeout()
-  @play_card(@current().computer_card())
+  // While the game lasts, a person's miss is noted with that card, and nobody else's changes.
+  claim if old @game is some(game) and @game is not none {
+    if (old @seats.monarchs)[game.board.turn()].is_computer {
+      @seats == old @seats
+    } else {
+      not game.board.is_round_over()
+        and sets_miss(
+          old @seats,
+          game.board.turn(),
+          Miss { card: game.computer_card(), at: now },
+          @seats,
+        )
+    }
+  }
+
+  card = @current().computer_card()
+  self = @after_timeout(Miss { card, at: now })
+  @play_card(card)
+}
+
+spec fn sets_miss(before: Seats, seat: Int, miss: Miss?, after: Seats) -> Bool {
+  after.monarchs.size == before.monarchs.size and every other, monarch in before.monarchs {
+    after.monarchs[other] == if other == seat { Monarch { ..monarch, miss } } else { monarch }
+  }
 }
 
 // If it's a person's turn, they've missed it.
-fn CardTable.after_timeout(take self) -> CardTable {
+fn CardTable.after_timeout(take self, miss: Miss) -> CardTable {
   seat = @current().board.turn()
   Monarch { name, is_computer, .. } = copy @seats.monarchs[seat]
   if is_computer { return self }
-  @seats.monarchs[seat].missed_last_turn = true
+  @seats.monarchs[seat].miss = miss
   @announce("{name} is out of time, so a computer picks their card.")
   @mail.push(Message {
     to: name,

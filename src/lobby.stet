@@ -47,10 +47,13 @@ pub fn Lobby.depart(edit self, edit tx: Tx, name: Str) {
 pub fn Lobby.run(edit self, edit tx: Tx, name: Str, order: Command) fails Refused {
   // A guest looks, plays and leaves only as themselves, and only they are sent what they looked at.
   claim before CardTable.look(_, viewer) { viewer == name }
-  claim before CardTable.play(_, player, card) { player == name and order == :play(card) }
+  claim before CardTable.play(_, player, card, _) { player == name and order == :play(card) }
   claim before CardTable.leave(_, leaver) { leaver == name }
   claim before Guests.tell(_, _, to, _) { to == name or not CardTable.look called }
   claim CardTable.play_for_seat never called
+
+  // Whether a card is too late is judged by the real time.
+  claim before CardTable.play(_, _, _, at) { last Clock.monotonic returned now and at == now }
 
   match order {
     :help => @guests.tell(edit tx, name, command.help)
@@ -66,8 +69,11 @@ pub fn Lobby.run(edit self, edit tx: Tx, name: Str, order: Command) fails Refuse
       id = @table_of(name) else @open(edit tx, name, command.usual_seat_count)
       @change_table(edit tx, id, card_table => card_table.start(name))
     }
-    :play(card) =>
-      @change_table(edit tx, @own_table(name), card_table => card_table.play(name, card))
+    :play(card) => @change_table(
+      edit tx,
+      @own_table(name),
+      card_table => card_table.play(name, card, Clock.monotonic()),
+    )
     :leave => {
       @leave(edit tx, name, @own_table(name))
       @guests.tell(edit tx, name, "You leave the table.")
@@ -87,13 +93,17 @@ pub fn Lobby.alarm(self, id: Int, pause: Duration) -> Alarm {
 }
 
 pub fn Lobby.play_if_due(edit self, edit tx: Tx, id: Int, pause: Duration) {
-  // The server plays a card only once it's due.
-  claim before CardTable.play_for_seat(_) {
-    last CardTable.due returned some(due) and last Clock.monotonic returned now and due <= now
+  // The server plays a card only once it's due, and a miss is dated by the real time.
+  claim before CardTable.play_for_seat(_, at) {
+    last CardTable.due returned some(due)
+      and last Clock.monotonic returned now
+      and due <= now
+      and at == now
   }
 
-  if @alarm(id, pause) is :at(due) and due <= Clock.monotonic() {
-    @change_table(edit tx, id, card_table => card_table.play_for_seat())
+  now = Clock.monotonic()
+  if @alarm(id, pause) is :at(due) and due <= now {
+    @change_table(edit tx, id, card_table => card_table.play_for_seat(now))
   }
 }
 

@@ -98,13 +98,14 @@ pub fn play_hides_hands(
   viewer: Str,
   name: Str,
   card: Card,
+  now: MonotonicTime,
 ) -> ProofOnly<Bool> fails nothing {
   proved require look_alike(a, b, viewer)
   claim result
 
-  in_a = refusal(() => a.play(name, card))
-  in_b = refusal(() => b.play(name, card))
-  proof objection_hides(old a, old b, viewer, card)
+  in_a = refusal(() => a.play(name, card, now))
+  in_b = refusal(() => b.play(name, card, now))
+  proof objection_hides(old a, old b, viewer, card, now)
   proof card_from_hides(old a, old b, viewer, name)
   prove if name == viewer { in_a == in_b }
   prove if in_a is not none and in_b is not none { look_alike(a, b, viewer) }
@@ -121,19 +122,21 @@ pub fn play_for_seat_hides_hands(
   edit a: CardTable,
   edit b: CardTable,
   viewer: Str,
+  now: MonotonicTime,
 ) -> ProofOnly<Bool> fails nothing {
   proved require look_alike(a, b, viewer)
   claim result
 
   card = a.current().computer_card()
   if b.current().computer_card() != card { return proof_only(true) }
-  proof timeout_hides(a, b, viewer)
+  miss = Miss { card, at: now }
+  proof timeout_hides(a, b, viewer, miss)
 
   // These are real calls, so that the proof knows that they return.
-  (late_a, late_b) = (a.after_timeout(), b.after_timeout())
+  (late_a, late_b) = (a.after_timeout(miss), b.after_timeout(miss))
   prove look_alike(late_a, late_b, viewer)
-  a.play_for_seat()
-  b.play_for_seat()
+  a.play_for_seat(now)
+  b.play_for_seat(now)
   proof_only(if same_deal(a, b, viewer) { look_alike(a, b, viewer) })
 }
 
@@ -206,10 +209,10 @@ proof fn report_hides(seats: Seats, before: Board, card: Card, a: Game, b: Game)
   }
 }
 
-proof fn objection_hides(a: CardTable, b: CardTable, viewer: Str, card: Card) {
+proof fn objection_hides(a: CardTable, b: CardTable, viewer: Str, card: Card, now: MonotonicTime) {
   claim if look_alike(a, b, viewer)
-      and a.objection(viewer, card) returns x
-      and b.objection(viewer, card) returns y {
+      and a.objection(viewer, card, now) returns x
+      and b.objection(viewer, card, now) returns y {
     x == y
   }
 }
@@ -222,10 +225,10 @@ proof fn card_from_hides(a: CardTable, b: CardTable, viewer: Str, name: Str) {
   }
 }
 
-proof fn timeout_hides(a: CardTable, b: CardTable, viewer: Str) {
+proof fn timeout_hides(a: CardTable, b: CardTable, viewer: Str, miss: Miss) {
   claim if look_alike(a, b, viewer)
-      and a.after_timeout() returns x
-      and b.after_timeout() returns y {
+      and a.after_timeout(miss) returns x
+      and b.after_timeout(miss) returns y {
     look_alike(x, y, viewer)
   }
 }

@@ -1,9 +1,14 @@
 // Who sits where at a table. Everyone can see all of this.
 import ./board { SeatCount }
+import ./cards { Card }
 
 const computer_names: List<Text> = ["King Boreas", "Queen Zephyra", "Sultan Simoom", "Tsarina Bora"]
 
-pub data Monarch { name: Text, is_computer: Bool = false, missed_last_turn: Bool = false }
+// The card that the server played for someone who was out of time, and when.
+pub data Miss { card: Card, at: MonotonicTime }
+
+// `miss` is set if they missed their last turn.
+pub data Monarch { name: Text, is_computer: Bool = false, miss: Miss? = none }
 
 // `monarchs` is by seat.
 pub data Seats { count: SeatCount, monarchs: List<Monarch> = [] }
@@ -47,7 +52,7 @@ pub fn Seats.roll_call(self) -> Text {
 }
 
 pub fn Seats.with_computers(self) -> Seats {
-  people = @monarchs.map(person => Monarch { ..person, missed_last_turn: false })
+  people = @monarchs.map(person => Monarch { ..person, miss: none })
   computers = computer_names.first_items(@count - @monarchs.size)
   Seats {
     count: @count,
