@@ -366,6 +366,41 @@ test "a shutdown doesn't wait for a game" with scenarios {
   })
 }
 
+// Sends part of a line, and returns what arrives.
+fn send_part(connection: Str, part: Str) -> Text {
+  write_bytes(connection, part, 100ms).bytes().utf8_lossy()
+}
+
+fn expect_prompt_shutdown(name: Str) {
+  since = checkpoint()
+  send_sigterm()
+  expect since.exit_codes() == [0]
+  expect checkpoint().at - since.at < 1000
+  expect receive(name) == "The server is shutting down. Goodbye.\n"
+}
+
+test "a player is sent their game while their overlong line is unended" with scenarios {
+  with_server(() => {
+    start_game(3, ["Ann", "Bob"])
+    _ = receive("Bob")
+    expect send_part("Bob", "x".repeat(300)) == ""
+    lead = offered(receive("Ann"))[0]
+    _ = send("Ann", lead)
+    text = receive("Bob")
+    expect text.starts_with("Ann plays {lead}.") and text.contains("Your turn.")
+    expect send("Bob", "quit") == "That line is too long.\n"
+    expect send("Bob", offered(text)[0]).starts_with("Bob plays {offered(text)[0]}.")
+  })
+}
+
+test "a shutdown doesn't wait for an overlong line to end" with scenarios {
+  with_server(() => {
+    start_game(3, ["Ann", "Bob"])
+    _ = send_part("Bob", "x".repeat(300))
+    expect_prompt_shutdown("Bob")
+  })
+}
+
 test "a silent player gets 90 seconds, whatever else they type, and then a card is played for them"
     with scenarios {
   with_server(() => {
