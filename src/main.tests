@@ -1,5 +1,6 @@
 // These tests run the real main on a simulated network and clock, so a wait takes no time and a
 // race can be repeated.
+import random
 import tasks
 import server/scenarios { Checkpoint, checkpoint, close, send_sigterm, wait, write_bytes }
 import ./cards { Card }
@@ -398,6 +399,65 @@ test "a shutdown doesn't wait for an overlong line to end" with scenarios {
     start_game(3, ["Ann", "Bob"])
     _ = send_part("Bob", "x".repeat(300))
     expect_prompt_shutdown("Bob")
+  })
+}
+
+// Each piece would be a command by itself, unless it's too short for that.
+fn random_pieces(edit rng: random.Rng) -> List<Text> {
+  List.filled_by(1 + rng.below(3), _ => {
+    size = rng.choice([1, 6, 250, 256, 257, 258, 300, 70_000]) else panic("there are sizes")
+    Text("start".pad_start(size).last_bytes(size))
+  })
+}
+
+fn reply_to(line: Str) -> Str {
+  if line.size > 256 { return "That line is too long.\n" }
+  if line.trim() == "start" { return "The game has already started.\n" }
+  "That isn't a command. Type help for a list.\n"
+}
+
+test "whatever a player has half typed, they're sent their game, one reply a line, and a goodbye" (
+  seed: u32,
+) with scenarios {
+  var rng = random.new(seed)
+  with_known_deal(() => {
+    start_game(3, ["Ann", "Bob", "Cat"])
+    _ = receive("Cat")
+    for (order, report) in [
+      ("S3", "Ann plays S3. The wind swings to ENE.\nWaiting for Bob...\n"),
+      ("leave", "Ann leaves. A computer takes over as Ann's regent.\n"),
+    ] {
+      pieces = random_pieces(edit rng)
+      interrupted = rng.below(pieces.size)
+      for at, piece in pieces {
+        expect send_part("Cat", piece) == ""
+        if at != interrupted { continue }
+        _ = send("Ann", order)
+        expect receive("Cat") == report
+      }
+
+      if rng.below(2) == 0 { expect send_part("Cat", "\r") == "" }
+      expect send("Cat", "\nstart") == reply_to(pieces.join("")) + reply_to("start")
+    }
+
+    expect send_part("Cat", "start\nst") == reply_to("start")
+    for piece in random_pieces(edit rng) { expect send_part("Cat", piece) == "" }
+    expect_prompt_shutdown("Cat")
+  })
+}
+
+test "silence counts from a guest's last byte, whatever they've half typed or been sent"
+    with scenarios {
+  with_server(() => {
+    arrive(["Ann"])
+    _ = send("Ann", "open")
+    wait(5m)
+    _ = send_part("Ann", "x".repeat(each(10, 300)))
+    wait(29m)
+    _ = send("Bob", "Bob\njoin Ann")
+    expect receive("Ann").starts_with("Bob sits down.")
+    wait(2m)
+    expect receive("Ann") == "You've been silent for too long. Goodbye.\n"
   })
 }
 

@@ -25,6 +25,9 @@ fn depart(name: Str) {
 }
 
 pub fn handle_connection(edit connection: listener.Connection) {
+  // Once a guest has a name, the only wait for their input is one that output can interrupt.
+  claim never uses Net.read except [ask_name, listener.Connection.read_line_or]
+
   connection.send("~ Fishing for Weathervanes ~\nWhat is your name, monarch?\n")
   visit = ask_name(edit connection) else return connection.send("Fair winds!\n")
   connection.idle_timeout = idle_timeout

@@ -1,4 +1,5 @@
 // Tries the built server on real sockets: 300 people play whole games at once, at tables of five.
+// Then it's shut down while a guest is sending an endless line.
 // PROGRAM has the server's path, and PORT has a free port.
 import exec
 import net
@@ -22,7 +23,26 @@ fn main() {
     if results.any(result => result != results[0]) { panic("a table disagrees on who won") }
   })
 
-  if exec.stop(server, :term, 10s) is not :exited(0) { panic("the server didn't stop cleanly") }
+  socket = net.connect("127.0.0.1", port)
+  var connection = listener.wrap_outgoing(socket.id(), 60s)
+  connection.send("Mal\n")
+  tasks.all(
+    () => send_endless_line(edit connection),
+    () => {
+      _ = tasks.sleep(500ms)
+
+      // A listener that's kept waiting gives up after 3.4 seconds.
+      if exec.stop(server, :term, 3s) is not :exited(0) { panic("the server didn't stop promptly") }
+    },
+  )
+}
+
+// Returns once the server has hung up.
+fn send_endless_line(edit connection: Connection) {
+  piece = "x".repeat(1 << 20)
+  loop {
+    connection.send(piece) catch _ { return }
+  }
 }
 
 // Plays the first card on offer at each turn, and returns the line that names the winner.
