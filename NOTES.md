@@ -31,6 +31,8 @@
 7. Nobody can get me cut off, or stop the computers at my table, by repeating a command.
 8. A card that I send within 3 seconds of missing my turn is never played, and costs me nothing. The
    3 seconds end with the game.
+9. While I'm connected and reading, I'm sent every message of my game, whatever others did and
+   whatever I've half typed.
 
 ## Other rules
 - A name is 1 to 16 ASCII letters or digits, and is held until its connection ends. Case doesn't tell
@@ -55,5 +57,6 @@
   leaves.
 - A guest is disconnected after 60 silent seconds before giving a name, after 30 silent minutes once
   they have one, or when 64 KB of text is waiting for them or they've stopped reading for 60 seconds.
-- A line may have 256 bytes. A longer one is ignored, but ends the connection if it's meant as a name.
-- A shutdown ends every game at once.
+- A line may have 256 bytes. No part of a longer one is run, and when it ends its sender is told `That
+  line is too long.` once. If it's meant as a name, it ends the connection.
+- A shutdown ends every game at once, and doesn't wait for a half-typed command of any length.

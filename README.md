@@ -89,6 +89,8 @@ These hold for every call that returns. That the code never panics is only teste
   the player hasn't seen are moved around.
 - Everything between the tables and the sockets: reading commands, names, finding a table, outboxes,
   and the limits on lines and silence.
+- That a half-typed command, however long, holds up neither a guest's messages nor a shutdown, and
+  that no part of an overlong line is run.
 - That a guest who repeats commands can't flood another guest, or leave work piling up in the lobby.
 - That the server keeps a game moving when someone leaves, goes silent or stops reading, and races for
   a name, a seat or the last moment of a turn.

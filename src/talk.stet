@@ -5,10 +5,8 @@ import tasks
 import server/listener
 import ./command
 import ./guests { Name }
+import ./line_reader { LineReader, max_line_size }
 import ./lobby { Shared }
-
-const max_line_size = 256
-const idle_timeout = 30m  // for a guest who has given a name, and may be waiting for friends
 
 pub const options: listener.Options = listener.Options {
   files_per_connection: 0,
@@ -26,18 +24,26 @@ fn depart(name: Str) {
 
 pub fn handle_connection(edit connection: listener.Connection) {
   // Once a guest has a name, the only wait for their input is one that output can interrupt.
-  claim never uses Net.read except [ask_name, listener.Connection.read_line_or]
+  claim never uses Net.read except [ask_name, listener.Connection.wait_for_input_or]
 
   connection.send("~ Fishing for Weathervanes ~\nWhat is your name, monarch?\n")
   visit = ask_name(edit connection) else return connection.send("Fair winds!\n")
-  connection.idle_timeout = idle_timeout
+  var reader = LineReader()
   loop {
     outbox = shared_state.change(Shared, (lobby, _) => lobby.guests.take_outbox(visit.name))
     connection.send(outbox.text)
     if outbox.is_last { return }
 
-    line = next_line(edit connection, visit.name) else continue
-    run_line(visit.name, line)
+    line = reader.next(
+      edit connection,
+      guests.doorbell(visit.name),
+      () => shared_state.read(Shared, lobby => lobby.guests.has_output(visit.name)),
+    ) else continue
+    match line {
+      :text(text) => run_line(visit.name, text)
+      // A slip of the keyboard shouldn't cost a player their seat.
+      :too_long => connection.send("That line is too long.\n")
+    }
   }
 }
 
@@ -69,23 +75,6 @@ fn ask_name(edit connection: listener.Connection) -> Visit? {
 
     connection.send("That name is taken. Try another.\n")
   }
-}
-
-// Waits for a line. Returns none if there's something to send first.
-fn next_line(edit connection: listener.Connection, name: Str) -> Text? {
-  connection.mark_idle()
-  line = connection.read_line_or(
-    max_line_size,
-    guests.doorbell(name),
-    () => shared_state.read(Shared, lobby => lobby.guests.has_output(name)),
-  ) catch :too_long {
-    // A slip of the keyboard shouldn't cost a player their seat.
-    connection.skip_line()
-    connection.send("That line is too long.\n")
-    return none
-  }
-
-  (try line).utf8_lossy()
 }
 
 // The listener calls this whenever a connection ends, unless handle_connection returned normally.
