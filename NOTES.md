@@ -39,7 +39,8 @@
   names apart, and `quit` isn't one. There are no accounts.
 - Anyone may join a table that has a free seat and no game under way. `tables` lists the oldest 20.
 - Before a game, a guest is told of up to 20 comings and goings at once, and then of one every 5
-  seconds. If there are more, they're told to type `look`. Nobody is refused a seat for this.
+  seconds. If there are more, they're told to type `look`. Nobody is refused a seat for this, and no
+  other message is ever left out or replaced.
 - The host is whoever has sat there longest, and only the host starts a game, even at a full table.
 - People play in the order in which they sat down, and then the computers. The host leads the first
   round, and the next seat leads each later one.

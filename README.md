@@ -76,6 +76,11 @@ These hold for every call that returns. That the code never panics is only teste
 - A computer takes the seat of someone who leaves a game, and the game is otherwise as it was. Nobody
   can join a game that's under way, or start another over it.
 
+**Messages**
+- Only news of a change of seats between games can be left out or replaced, as it is when there's too
+  much of it. The lobby hands every other message of a table, as it was written, to its guest's outbox.
+  That it gets from there to the socket is only tested.
+
 **Seats**
 - Before a game, a newcomer takes the next seat, and when someone leaves the others keep their order.
   The person in the first seat can start the game, and nobody else can.

@@ -4,7 +4,7 @@ part privacy
 import ./board { Board, SeatCount }
 import ./cards { Card }
 import ./game { Game }
-import ./mail { Message }
+import ./mail { Message, news_count }
 import ./seats { Miss, Monarch, Seats }
 
 const turn_limit = 90s
@@ -37,6 +37,11 @@ pub type CardTable {
   // A card is played only by its holder or for them, and only one at a time.
   claim every pub method except [play, play_for_seat] { Game.play never called }
   claim every pub method { Game.play.calls.size <= 1 }
+  // Only a coming or going between games is news, so the limit on news can't touch a game.
+  claim every pub method {
+    news_count(@mail) <= news_count(old @mail)
+      or (old @game is none and @game is none and @seats != old @seats)
+  }
   // Each deal comes from a shuffle of its own.
   claim every pub method {
     before Game.new(_, deck) {
@@ -293,6 +298,7 @@ fn CardTable.current(self) -> edit Game { @game else panic("a game is being play
 // Plays a legal card for the seat whose turn it is.
 fn CardTable.play_card(edit self, card: Card) {
   claim is_play(old self, card, self)
+  claim news_count(@mail) == news_count(old @mail)
 
   before = @current().board
   @current().play(before.turn(), card) catch refusal { panic("the card is legal, but: {refusal}") }

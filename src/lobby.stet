@@ -156,9 +156,23 @@ fn Lobby.change_table<E>(edit self, edit tx: Tx, id: Int, change: fn(edit CardTa
     })
   }
 
+  // All but news is passed on as it was written.
+  claim after CardTable.take_mail returned taken {
+    every message in taken {
+      message.is_news or Guests.tell(name: message.to, lines: message.lines) called
+    }
+  }
+
   edit card_table = @tables.at_to_edit(id)
   change(edit card_table)
-  for message in card_table.take_mail() {
+  messages = card_table.take_mail()
+  for at, message in messages {
+    invariant after CardTable.take_mail returned _ {
+      every sent in messages[..at] {
+        sent.is_news or Guests.tell(name: sent.to, lines: sent.lines) called
+      }
+    }
+
     if message.is_news {
       @guests.tell_news(edit tx, message.to, message.lines)
     } else {

@@ -9,7 +9,11 @@ import ./words
 // News can be caused by others at any rate, so a guest who gets too much of it is spared some.
 pub data Message { to: Text, lines: Text, is_news: Bool = false }
 
+pub spec fn news_count(messages: [Message]) -> Int { messages.count(message => message.is_news) }
+
 pub fn to_all(seats: Seats, lines: Str) -> List<Message> {
+  claim news_count(result) == 0
+
   seats.people().map(name => Message { to: name, lines })
 }
 
@@ -54,10 +58,14 @@ fn turn(seats: Seats, game: Game) -> List<Message> {
 }
 
 pub fn hands(seats: Seats, game: Game) -> List<Message> {
+  claim news_count(result) == 0
+
   seats.people().map(name => Message { to: name, lines: hand(seats, game, name) })
 }
 
 pub fn prompts(seats: Seats, game: Game) -> List<Message> {
+  claim news_count(result) == 0
+
   seats.people().map(name => Message { to: name, lines: prompt(seats, game, name) })
 }
 

@@ -619,6 +619,32 @@ fn with_known_deal(scenario: fn()) {
   )
 }
 
+// All that Ann and Bob are sent of a game that starts just after Mal has come and gone.
+fn game_after_visits(visits: Size) -> List<Text> {
+  var transcripts = List<Text>()
+  with_known_deal(() => {
+    arrive(["Ann", "Bob", "Mal"])
+    _ = send("Ann", "open 3")
+    _ = send("Bob", "join Ann")
+    _ = send_part("Mal", "join Ann\nleave\n".repeat(visits))
+    for name in ["Ann", "Bob"] { _ = receive(name) }
+    _ = write_bytes("Ann", "start\n", 0s)
+    transcripts = tasks.map(["Ann", "Bob"], name => play_to_end(name))
+  })
+
+  transcripts
+}
+
+test "a game is sent just as it would have been without a stranger's coming and going"
+    with scenarios {
+  transcripts = game_after_visits(30)
+  expect transcripts == game_after_visits(0)
+  for transcript in transcripts {
+    expect transcript.starts_with("The hooks are lowered")
+    expect transcript.contains("== Round 1 of 3 ==\nYour hand:")
+  }
+}
+
 // Returns what this guest is sent, the moment that `text` is part of it.
 fn read_until(name: Str, text: Str) -> Text {
   reply = scenarios.write_bytes_until(name, "", 30m, so_far => so_far.bytes().contains(text))
