@@ -1,24 +1,7 @@
 # Notes
 
 ## Open questions about the spec
-- **What is a suit?** The spec gives a card only a direction and a gust, and makes directions the
-  ranks. So the gusts are the suits: puffs, breezes and gales.
-- **Can a card of another suit take the trick?** The spec says that the closest card wins, and makes
-  no exception. So it can.
-- **How does a card swing the wind?** By its gust's full strength, toward the card's direction, even
-  if that overshoots. Every card has to swing it, so one that's dead on or dead opposite swings it
-  clockwise.
-- **When does a chain tangle, and what does it score?** The spec doesn't say. README.md has the
-  rules that were chosen, in which nothing is left to chance.
-- **Should a computer's timing be hidden too?** It thinks after its pause, and takes some 20
-  microseconds longer for each legal card that it holds. Someone on a very steady link could get a
-  weak hint of how many it has in the suit that was led. Thinking before the pause would hide that.
-- **Should a host be able to keep people out, or be replaced?** A stranger can take any free seat and
-  stay in it, and a silent host keeps a table from starting for up to 30 minutes. The others' only
-  remedy is to open another table.
-- **What should happen to a game if a bug panics while the server plays a card?** No input is known
-  to do that. It would be logged, and that game would stand still, with nothing said to its players,
-  until they left. Other tables carry on. The server could end the game and say so instead.
+None.
 
 ## What must always hold
 1. The trick goes to the card closest around the compass to the final wind, and a tie goes to the
@@ -35,6 +18,8 @@
    whatever I've half typed.
 
 ## Other rules
+- The spec leaves open the suits, off-suit winners, swings, tangles and scores. The owner has settled
+  them as README.md gives them.
 - A name is 1 to 16 ASCII letters or digits, and is held until its connection ends. Case doesn't tell
   names apart, and `quit` isn't one. There are no accounts.
 - Anyone may join a table that has a free seat and no game under way. `tables` lists the oldest 20.
@@ -61,3 +46,10 @@
 - A line may have 256 bytes. No part of a longer one is run, and when it ends its sender is told `That
   line is too long.` once. If it's meant as a name, it ends the connection.
 - A shutdown ends every game at once, and doesn't wait for a half-typed command of any length.
+
+These are known limits, which the owner has accepted:
+- A computer's thinking time isn't hidden, and is a weak hint of how many legal cards it holds.
+- A host can't keep anyone out of a free seat, and a silent host isn't replaced. They can keep a table
+  from starting until they're disconnected, and the others can only open another.
+- If a bug panics while the server plays a card, that's logged, and the game stands still with nothing
+  said to its players until they leave. Other tables carry on. No input is known to do that.
