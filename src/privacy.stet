@@ -108,7 +108,6 @@ pub fn play_hides_hands(
   proof objection_hides(old a, old b, viewer, card, now)
   proof card_from_hides(old a, old b, viewer, name)
   prove if name == viewer { in_a == in_b }
-  prove if in_a is not none and in_b is not none { look_alike(a, b, viewer) }
   proof_only(
     (name != viewer or in_a == in_b)
       and if (in_a is none) == (in_b is none) and same_deal(a, b, viewer) {
