@@ -453,9 +453,11 @@ test "silence counts from a guest's last byte, whatever they've half typed or be
     _ = send("Ann", "open")
     wait(5m)
     _ = send_part("Ann", "x".repeat(each(10, 300)))
-    wait(29m)
+    wait(20m)
     _ = send("Bob", "Bob\njoin Ann")
-    expect receive("Ann").starts_with("Bob sits down.")
+    expect receive("Ann").ends_with("and computers will take the empty seats.\n")
+    wait(9m)
+    expect receive("Ann") == ""
     wait(2m)
     expect receive("Ann") == "You've been silent for too long. Goodbye.\n"
   })
