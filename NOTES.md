@@ -1,7 +1,11 @@
 # Notes
 
 ## Open questions about the spec
-None.
+- Should one address be limited in how many games it leaves standing still? A stranger who starts and
+  drops 10,000 games uses up the room for 10 minutes, and then anyone else's game closes when its last
+  person drops. The ticket gives no such limit, so there's none.
+- Should a live code be refused as a name? Typed without `back`, it's a valid name, which others see
+  if its owner then sits at a table. The ticket doesn't change what a name is, so it's accepted.
 
 ## What must always hold
 1. The trick goes to the card closest around the compass to the final wind, and a tie goes to the
@@ -16,12 +20,16 @@ None.
    3 seconds end with the game.
 9. While I'm connected and reading, I'm sent every message of my game, whatever others did and
    whatever I've half typed.
+10. Only my code gets anyone my seat or a sight of my hand, and nobody else is ever sent it. One
+    connection at most acts for my seat.
+11. I come back to my own hand, chain and score, changed only by the play of the game meanwhile.
+12. Nobody can hold up my game, shorten my turn or get me cut off by going and coming back.
 
 ## Other rules
 - The spec leaves open the suits, off-suit winners, swings, tangles and scores. The owner has settled
   them as README.md gives them.
-- A name is 1 to 16 ASCII letters or digits, and is held until its connection ends. Case doesn't tell
-  names apart, and `quit` isn't one. There are no accounts.
+- A name is 1 to 16 ASCII letters or digits, and is held while its owner is connected or away from a
+  game. Case doesn't tell names apart. `back` is one, and `quit` isn't. There are no accounts.
 - Anyone may join a table that has a free seat and no game under way. `tables` lists the oldest 20.
 - Before a game, a guest is told of up to 20 comings and goings at once, and then of one every 5
   seconds. If there are more, they're told to type `look`. Nobody is refused a seat for this, and no
@@ -31,16 +39,30 @@ None.
   round, and the next seat leads each later one.
 - A game starts in a north wind, which then carries over between tricks and rounds.
 - The cards that aren't dealt stay unseen, and each round has a new shuffle.
-- With two or more people at a table, a turn lasts 90 seconds, and then a computer picks the card.
-  After such a miss it lasts 15 seconds, until that person plays a card. Someone alone has no turn
-  limit, but is still disconnected after 30 silent minutes.
+- With two or more connected people at a table, a turn lasts 90 seconds, and then a computer picks the
+  card. After such a miss it lasts 15 seconds, until that person plays a card. Someone alone, or whose
+  companions are all away, has no turn limit, but is still disconnected after 30 silent minutes.
 - A card that's too late, held or not and in turn or not, gets `Too late. A computer played ENE3 for
   you.`, with the card that was played. If it's that person's turn, `It's your turn again. Send your
   card in a few seconds.` follows. Nobody else is told, and other commands work as usual.
-- A computer takes over from a person who leaves or is cut off, for the rest of the game. They can't
-  return to the seat, since a name doesn't show that it's the same person.
-- After a game, the computers get up and the people stay seated. A table closes when its last person
-  leaves.
+- As a game starts, each person is privately told a code of 12 random capitals and digits, without 0,
+  O, 1 or I. It lasts until the game ends, or they type `leave` or `quit`. Those give up the seat for
+  good, and a computer takes over as their regent.
+- A person whose connection ends in any other way during a game is away, even if the server ended it
+  for silence or for not reading. The others are told, and `look` lists who is away. Between games,
+  they just leave the table.
+- A computer plays for someone who is away, under their name. That isn't a miss, and doesn't clear one.
+  Its pause counts from the start of the turn, so it plays at once if they drop later than that.
+- `back CODE`, in any case and in place of a name, returns a person to their seat and shows them `look`.
+  Nothing is replayed. It's refused less than 5 seconds after that code's last return.
+- A code also works while the old connection is open, and the others aren't told. That connection is
+  sent what was already waiting for it and a goodbye, and nothing more from it is run. If it has stopped
+  reading, it's closed when its 60 seconds are up.
+- A return restarts the turn's clock, unless a connected person was already waiting for another seat.
+  It never clears a miss.
+- After a game, the computers and those who are away get up, and the others stay seated.
+- A game stands still while someone is away from it and nobody is connected, within the limits that
+  README.md gives. A table with nobody connected or away closes at once.
 - A guest is disconnected after 60 silent seconds before giving a name, after 30 silent minutes once
   they have one, or when 64 KB of text is waiting for them or they've stopped reading for 60 seconds.
 - A line may have 256 bytes. No part of a longer one is run, and when it ends its sender is told `That
