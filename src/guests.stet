@@ -22,70 +22,90 @@ pub data Outbox { text: Text = "", is_last: Bool = false }
 
 type Guest { outbox: Outbox = Outbox {}, news_allowance: Bucket, was_just_warned: Bool = false }
 
-pub type Guests { by_key: Table<Text, Guest> = Table() }
+// One connection, and the name that it goes by. No id is used twice.
+pub data Session { name: Text, id: Int }
+
+pub type Guests {
+  by_session: Table<Int, Guest> = Table(),
+  current: Table<Text, Int> = Table(),  // the one session that acts for each name, by its key
+  next_session: Int = 1,
+}
 
 pub fn Guests.new() -> Guests { Guests {} }
 
-pub fn Guests.visit(edit self, edit visitor: Visitor) { @by_key.visit(edit visitor) }
+pub fn Guests.visit(edit self, edit visitor: Visitor) {
+  @by_session.visit(edit visitor)
+  @current.visit(edit visitor)
+}
 
 // Names that differ only in case are the same name.
 pub fn key(name: Str) -> Text { name.lower_ascii() }
 
-// Is woken when something is added to this guest's outbox.
-pub fn doorbell(name: Str) -> tasks.Notify { output_added.derive_from_text(key(name)) }
+// Is woken when something is added to this session's outbox.
+pub fn doorbell(id: Int) -> tasks.Notify { output_added.derive(id) }
 
-// Returns false if the name is taken.
-pub fn Guests.add(edit self, name: Name) -> Bool {
-  if @by_key.has(key(name)) { return false }
-  @by_key.put(key(name), Guest { news_allowance: Bucket.full(news_limit, Clock.monotonic()) })
-  true
+pub fn Guests.has(self, name: Str) -> Bool { @current.has(key(name)) }
+
+pub fn Guests.session_id(self, name: Str) -> Int { @current.at(key(name)) }
+
+pub fn Guests.add(edit self, name: Str) -> Session {
+  id = @next_session
+  @next_session += 1
+  @by_session.put(id, Guest { news_allowance: Bucket.full(news_limit, Clock.monotonic()) })
+  @current.put(key(name), id)
+  Session { name, id }
 }
 
-pub fn Guests.remove(edit self, name: Str) { @by_key.remove(key(name)) }
+pub fn Guests.remove(edit self, session: Session) {
+  @by_session.remove(session.id)
+  @current.remove(key(session.name))
+}
 
 // Queues one or more lines, and ends the last of them.
 pub fn Guests.tell(edit self, edit tx: Tx, name: Str, lines: Str) {
-  edit guest = @by_key.at_to_edit(key(name))
+  id = @session_id(name)
+  edit guest = @by_session.at_to_edit(id)
   guest.was_just_warned = false
   edit outbox = guest.outbox
   if outbox.is_last { return }
   outbox.is_last = outbox.text.size + lines.size > max_outbox_size
   outbox.text.add(if outbox.is_last { "You fell too far behind. Goodbye." } else { lines })
   outbox.text.push('\n')
-  tx.wake_all(doorbell(name))
+  tx.wake_all(doorbell(id))
 }
 
 // Like `tell`, unless the guest has had too much news lately. Then it sees that the last thing
 // they're told is that they're missing some. The limit goes by who is told, so it holds however
 // many others make the news.
 pub fn Guests.tell_news(edit self, edit tx: Tx, name: Str, lines: Str) {
-  edit guest = @by_key.at_to_edit(key(name))
+  id = @session_id(name)
+  edit guest = @by_session.at_to_edit(id)
   if guest.news_allowance.try_take(news_limit, Clock.monotonic()) is :allowed {
     return @tell(edit tx, name, lines)
   }
 
   if guest.was_just_warned { return }
   @tell(edit tx, name, too_much_news)
-  @by_key.at_to_edit(key(name)).was_just_warned = true
+  @by_session.at_to_edit(id).was_just_warned = true
 }
 
 // Queues a last line, after which the guest's connection ends.
 pub fn Guests.dismiss(edit self, edit tx: Tx, name: Str, line: Str) {
   @tell(edit tx, name, line)
-  @by_key.at_to_edit(key(name)).outbox.is_last = true
+  @by_session.at_to_edit(@session_id(name)).outbox.is_last = true
 }
 
-pub fn Guests.has_output(self, name: Str) -> Bool { @by_key.at(key(name)).outbox.text != "" }
+pub fn Guests.has_output(self, id: Int) -> Bool { @by_session.at(id).outbox.text != "" }
 
-pub fn Guests.take_outbox(edit self, name: Str) -> Outbox {
-  replace(edit @by_key.at_to_edit(key(name)).outbox, Outbox {})
+pub fn Guests.take_outbox(edit self, id: Int) -> Outbox {
+  replace(edit @by_session.at_to_edit(id).outbox, Outbox {})
 }
 
 test "a guest who falls too far behind is told once, and is sent nothing more" {
   var guests = Guests(), tx = Tx.for_test()
-  expect guests.add("Ann")
+  session = guests.add("Ann")
   for _ in 0..100 { guests.tell(edit tx, "Ann", "x".repeat(1023)) }
-  outbox = guests.take_outbox("Ann")
+  outbox = guests.take_outbox(session.id)
   expect outbox.is_last
   expect outbox.text == "{"x".repeat(1023)}\n".repeat(64) + "You fell too far behind. Goodbye.\n"
 }

@@ -5,7 +5,7 @@ import tasks
 import ./board { SeatCount }
 import ./card_table { CardTable, Refused }
 import ./command { Command }
-import ./guests { Guests, Name }
+import ./guests { Guests, Name, Session }
 import ./words
 
 const max_tables_listed = 20
@@ -32,16 +32,16 @@ fn Lobby.visit_tables(edit self, edit visitor: Visitor) {
 
 pub fn new() -> SharedState<Lobby> { shared_state.new(Lobby {}, Lobby.visit_tables) }
 
-// Returns false if the name is taken.
-pub fn Lobby.arrive(edit self, edit tx: Tx, name: Name) -> Bool {
-  if not @guests.add(name) { return false }
+pub fn Lobby.arrive(edit self, edit tx: Tx, name: Name) -> Session fails Refused {
+  if @guests.has(name) { fail Refused { why: "That name is taken. Try another." } }
+  session = @guests.add(name)
   @guests.tell(edit tx, name, "Welcome to the cloud, {name}.\n{command.help}")
-  true
+  session
 }
 
-pub fn Lobby.depart(edit self, edit tx: Tx, name: Str) {
-  if @table_of(name) is some(id) { @leave(edit tx, name, id) }
-  @guests.remove(name)
+pub fn Lobby.depart(edit self, edit tx: Tx, session: Session) {
+  if @table_of(session.name) is some(id) { @leave(edit tx, session.name, id) }
+  @guests.remove(session)
 }
 
 pub fn Lobby.run(edit self, edit tx: Tx, name: Str, order: Command) fails Refused {

@@ -15,6 +15,12 @@ type Step =
   | try_every_card(Guest)
   | let_time_pass(cards: u8)
 
+fn arrive(name: Str) {
+  _ = shared_state.change(Shared, (lobby, tx) => lobby.arrive(edit tx, name))
+}
+
+fn Lobby.session(self, name: Str) -> Session { Session { name, id: @guests.session_id(name) } }
+
 // A refused command drops its draft, as it does in the server.
 fn attempt(guest: Guest, order: Command) {
   shared_state.change(Shared, (lobby, tx) => lobby.run(edit tx, guest.name, order)) catch _ {}
@@ -28,8 +34,8 @@ fn take_step(step: Step) {
     :look(guest) => attempt(guest, :look)
     :leave(guest) => attempt(guest, :leave)
     :reconnect(guest) => shared_state.change(Shared, (lobby, tx) => {
-      lobby.depart(edit tx, guest.name)
-      expect lobby.arrive(edit tx, guest.name)
+      lobby.depart(edit tx, lobby.session(guest.name))
+      _ = lobby.arrive(edit tx, guest.name)
     })
     :try_every_card(guest) => for card in cards.deck { attempt(guest, :play(card)) }
     :let_time_pass(count) => for _ in 0..count {
@@ -56,9 +62,7 @@ fn Lobby.is_consistent(self) -> Bool {
 test "whatever guests do, each sits where the lobby thinks, and nothing outlasts them" (
   steps: List<Step>,
 ) with Shared = new() {
-  shared_state.change(Shared, (lobby, tx) => {
-    for guest in Guest.all { expect lobby.arrive(edit tx, guest.name) }
-  })
+  for guest in Guest.all { arrive(guest.name) }
 
   for step in steps {
     take_step(step)
@@ -66,7 +70,7 @@ test "whatever guests do, each sits where the lobby thinks, and nothing outlasts
   }
 
   shared_state.change(Shared, (lobby, tx) => {
-    for guest in Guest.all { lobby.depart(edit tx, guest.name) }
+    for guest in Guest.all { lobby.depart(edit tx, lobby.session(guest.name)) }
 
     // This names every field, so a new one has to be accounted for here.
     Lobby { guests: _, tables, seating, unwatched, next_table: _ } = lobby
@@ -86,9 +90,7 @@ const bobs_steps: List<Step> = [
 
 test "whatever another guest does over and over, a guest is sent only a little at once"
     with Shared = new() {
-  shared_state.change(Shared, (lobby, tx) => {
-    for guest in Guest.all { expect lobby.arrive(edit tx, guest.name) }
-  })
+  for guest in Guest.all { arrive(guest.name) }
 
   // Ann is the host or joins one, and the game may have started.
   host = each(Guest.ann, :bob, :cat)
@@ -108,9 +110,7 @@ test "whatever another guest does over and over, a guest is sent only a little a
 
 test "a new game doesn't wait for the timekeeper behind tables that have closed"
     with Shared = new() {
-  shared_state.change(Shared, (lobby, tx) => {
-    for guest in Guest.all { expect lobby.arrive(edit tx, guest.name) }
-  })
+  for guest in Guest.all { arrive(guest.name) }
 
   for _ in 0..100 {
     attempt(:bob, :open(4))
@@ -199,9 +199,7 @@ fn Script.seen_from(self, seat: Size) -> (Text, Text) {
 
   // The spare deck is for the case that the last card that they try ends a round.
   with Shared = new(), Random = stacked(@decks + [copy cards.deck]) {
-    for name in names + ["outsider"] {
-      expect shared_state.change(Shared, (lobby, tx) => lobby.arrive(edit tx, name))
-    }
+    for name in names + ["outsider"] { arrive(name) }
 
     expect refusal(names[0], :open(@seat_count)) == ""
     for name in names[1..] { expect refusal(name, :join(names[0])) == "" }
@@ -244,7 +242,7 @@ fn refusal(name: Str, order: Command) -> Text {
 }
 
 fn take_text(name: Str) -> Text {
-  shared_state.change(Shared, (lobby, _) => lobby.guests.take_outbox(name)).text
+  shared_state.change(Shared, (lobby, _) => lobby.guests.take_outbox(lobby.session(name).id)).text
 }
 
 test "a guest is sent the same bytes, whatever the others hold" (seat_count: SeatCount, seed: u32) {
@@ -303,9 +301,7 @@ fn check_card_from(name: Str, miss: SeenMiss?, edit rng: random.Rng) {
 test "whoever misses and whenever, just their cards of the next 3 seconds are too late" (seed: u32)
     with Shared = new() {
   var rng = random.new(seed), misses = Map<Text, SeenMiss>()
-  shared_state.change(Shared, (lobby, tx) => {
-    for guest in Guest.all { expect lobby.arrive(edit tx, guest.name) }
-  })
+  for guest in Guest.all { arrive(guest.name) }
 
   players = Guest.all[..2 + rng.below(2)]
   attempt(:ann, :open(3))

@@ -4,7 +4,7 @@ import shared_state
 import tasks
 import server/listener
 import ./command
-import ./guests { Name }
+import ./guests { Name, Session }
 import ./line_reader { LineReader, max_line_size }
 import ./lobby { Shared }
 
@@ -16,10 +16,10 @@ pub const options: listener.Options = listener.Options {
 }
 
 // However the connection ends, even in a panic, its Visit is dropped, and that runs the cleanup.
-unique type Visit { name: Text } cleanup depart(name)
+unique type Visit { session: Session } cleanup depart(session)
 
-fn depart(name: Str) {
-  shared_state.change(Shared, (lobby, tx) => lobby.depart(edit tx, name))
+fn depart(session: Session) {
+  shared_state.change(Shared, (lobby, tx) => lobby.depart(edit tx, session))
 }
 
 pub fn handle_connection(edit connection: listener.Connection) {
@@ -30,17 +30,17 @@ pub fn handle_connection(edit connection: listener.Connection) {
   visit = ask_name(edit connection) else return connection.send("Fair winds!\n")
   var reader = LineReader()
   loop {
-    outbox = shared_state.change(Shared, (lobby, _) => lobby.guests.take_outbox(visit.name))
+    outbox = shared_state.change(Shared, (lobby, _) => lobby.guests.take_outbox(visit.session.id))
     connection.send(outbox.text)
     if outbox.is_last { return }
 
     line = reader.next(
       edit connection,
-      guests.doorbell(visit.name),
-      () => shared_state.read(Shared, lobby => lobby.guests.has_output(visit.name)),
+      guests.doorbell(visit.session.id),
+      () => shared_state.read(Shared, lobby => lobby.guests.has_output(visit.session.id)),
     ) else continue
     match line {
-      :text(text) => run_line(visit.name, text)
+      :text(text) => run_line(visit.session.name, text)
       // A slip of the keyboard shouldn't cost a player their seat.
       :too_long => connection.send("That line is too long.\n")
     }
@@ -69,11 +69,15 @@ fn ask_name(edit connection: listener.Connection) -> Visit? {
       continue
     }
 
-    if shared_state.change(Shared, (lobby, tx) => lobby.arrive(edit tx, name)) {
-      return Visit { name }
+    session = shared_state.change(
+      Shared,
+      (lobby, tx) => lobby.arrive(edit tx, name),
+    ) catch refused {
+      connection.send("{refused.why}\n")
+      continue
     }
 
-    connection.send("That name is taken. Try another.\n")
+    return Visit { session }
   }
 }
 
