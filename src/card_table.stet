@@ -3,6 +3,7 @@ part privacy
 
 import ./board { Board, SeatCount }
 import ./cards { Card }
+import ./codes { Pass }
 import ./game { Game }
 import ./mail { Message, news_count }
 import ./seats { Miss, Monarch, Seats }
@@ -64,6 +65,8 @@ pub fn CardTable.new(seat_count: SeatCount) -> CardTable {
   CardTable { seats: Seats { count: seat_count }, turn_began: Clock.monotonic() }
 }
 
+pub fn CardTable.is_playing(self) -> Bool { @game is not none }
+
 pub fn CardTable.take_mail(edit self) -> List<Message> {
   // The lobby gets the very mail that privacy.stet is about, and gets it once.
   claim result == old @mail and @mail.is_empty()
@@ -119,7 +122,8 @@ pub fn CardTable.leave(edit self, name: Str) {
   if not @seats.people().is_empty() { @mail.append(mail.seating_news(@seats, name, "leaves")) }
 }
 
-pub fn CardTable.start(edit self, name: Str) fails Refused {
+// `passes` has each person's code for this game.
+pub fn CardTable.start(edit self, name: Str, passes: [Pass]) fails Refused {
   // Nobody can throw in a game that's under way by starting another.
   claim if old @game is not none { fails and identical(self, old self) }
   claim if succeeds { @game is not none }
@@ -135,6 +139,7 @@ pub fn CardTable.start(edit self, name: Str) fails Refused {
   @seats = @seats.with_computers()
   @game = Game(@seats.count, cards.shuffled_deck())
   @announce(opening(@seats))
+  @mail.append(mail.own_codes(passes))
   @move_on()
 }
 

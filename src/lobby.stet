@@ -4,6 +4,7 @@ import shared_state { KeyQueue, SharedState, Table, Tx, Visitor }
 import tasks
 import ./board { SeatCount }
 import ./card_table { CardTable, Refused }
+import ./codes { Codes }
 import ./command { Command }
 import ./guests { Guests, Name, Session }
 import ./words
@@ -20,6 +21,7 @@ pub type Lobby {
   tables: Table<Int, CardTable> = Table(),  // Each has at least one person.
   seating: Table<Text, Int> = Table(),      // the table of each seated guest, by their name's key
   unwatched: KeyQueue<Int> = KeyQueue(),    // open tables that the timekeeper has yet to pick up
+  codes: Codes = Codes(),                   // one for each person in a game
   next_table: Int = 1,
 }
 
@@ -28,6 +30,7 @@ fn Lobby.visit_tables(edit self, edit visitor: Visitor) {
   @tables.visit(edit visitor)
   @seating.visit(edit visitor)
   @unwatched.visit(edit visitor)
+  @codes.visit(edit visitor)
 }
 
 pub fn new() -> SharedState<Lobby> { shared_state.new(Lobby {}, Lobby.visit_tables) }
@@ -67,7 +70,10 @@ pub fn Lobby.run(edit self, edit tx: Tx, name: Str, order: Command) fails Refuse
     }
     :start => {
       id = @table_of(name) else @open(edit tx, name, command.usual_seat_count)
-      @change_table(edit tx, id, card_table => card_table.start(name))
+
+      // If the start is refused, these are dropped with the draft.
+      passes = @tables.at(id).seats.people().map(person => @codes.issue(person))
+      @change_table(edit tx, id, card_table => card_table.start(name, passes))
     }
     :play(card) => @change_table(
       edit tx,
@@ -142,6 +148,7 @@ fn Lobby.join(edit self, edit tx: Tx, name: Str, id: Int) fails Refused {
 
 fn Lobby.leave(edit self, edit tx: Tx, name: Str, id: Int) {
   @seating.remove(guests.key(name))
+  @codes.revoke(name)
   @change_table(edit tx, id, card_table => card_table.leave(name))
 }
 
@@ -164,6 +171,7 @@ fn Lobby.change_table<E>(edit self, edit tx: Tx, id: Int, change: fn(edit CardTa
   }
 
   edit card_table = @tables.at_to_edit(id)
+  was_playing = card_table.is_playing()
   change(edit card_table)
   messages = card_table.take_mail()
   for at, message in messages {
@@ -178,6 +186,10 @@ fn Lobby.change_table<E>(edit self, edit tx: Tx, id: Int, change: fn(edit CardTa
     } else {
       @guests.tell(edit tx, message.to, message.lines)
     }
+  }
+
+  if was_playing and not card_table.is_playing() {
+    for name in card_table.seats.people() { @codes.revoke(name) }
   }
 
   if card_table.seats.people().is_empty() {

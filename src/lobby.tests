@@ -73,7 +73,7 @@ test "whatever guests do, each sits where the lobby thinks, and nothing outlasts
     for guest in Guest.all { lobby.depart(edit tx, lobby.session(guest.name)) }
 
     // This names every field, so a new one has to be accounted for here.
-    Lobby { guests: _, tables, seating, unwatched, next_table: _ } = lobby
+    Lobby { guests: _, tables, seating, unwatched, codes: _, next_table: _ } = lobby
     expect tables.is_empty() and seating.is_empty() and unwatched.is_empty()
   })
 }
@@ -124,12 +124,12 @@ test "a new game doesn't wait for the timekeeper behind tables that have closed"
 }
 
 // Answers the shuffle's draws so that it comes out with these decks, one after another.
-pub shared type StackedShuffles { draws: Deque<Int> }
+pub shared type StackedShuffles { draws: Deque<Int>, for_codes: random.Rng = random.new(0) }
 
 pub StackedShuffles is Random {
   fn below(edit self, _n: Int) -> Int { @draws.pop_front() else panic("every deck was dealt") }
 
-  fn bytes(self, _n: Int) -> List<u8> { panic("a shuffle draws numbers") }
+  fn bytes(edit self, n: Int) -> List<u8> { List.filled_by(n, _ => u8(@for_codes.below(256))) }
 }
 
 pub fn stacked(decks: [List<Card>]) -> StackedShuffles {

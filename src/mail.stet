@@ -2,6 +2,7 @@
 // that nothing written here for a guest depends on another's.
 import ./board { Board }
 import ./cards { Card }
+import ./codes { Pass }
 import ./game { Game }
 import ./seats { Seats }
 import ./words
@@ -21,6 +22,15 @@ pub fn to_all(seats: Seats, lines: Str) -> List<Message> {
 pub fn seating_news(seats: Seats, name: Str, event: Str) -> List<Message> {
   lines = "{name} {event}. {seats.roll_call()}"
   seats.people().map(to => Message { to, lines, is_news: to != name })
+}
+
+pub fn own_codes(passes: [Pass]) -> List<Message> {
+  claim news_count(result) == 0
+
+  passes.map(pass => Message {
+    to: pass.name,
+    lines: "If you're cut off, reconnect and type: back {pass.code}",
+  })
 }
 
 // Tells of a card that was just played to `before`, and of the scores if that ended the round.

@@ -560,7 +560,7 @@ test "playing a card wins back the full time" with scenarios {
   with_server(() => {
     start_game(3, ["Ann", "Bob"])
     _ = receive("Ann")
-    wait(91s)
+    wait(93s)  // An earlier card would be too late.
     _ = receive("Ann")
     _ = send("Ann", offered(next_prompt("Ann", others: ["Bob"]))[0])
     _ = next_prompt("Ann", others: ["Bob"])
@@ -778,5 +778,29 @@ test "look shows the trick and only your own hand, and rules works anywhere" wit
     arrive(["Dan"])
     expect send("Dan", "rules").contains("Follow suit if you can.")
     expect send("Dan", "open\nlook").count("At the table: Dan (1 of 4 seats).") == 2
+  })
+}
+
+const code_line = "If you're cut off, reconnect and type: back "
+
+fn code_in(text: Str) -> Text {
+  Text((text.cut_text(code_line).1 else panic("no code was sent")).cut('\n').0)
+}
+
+test "as each game starts, each person is told a new code, and nobody else is" with scenarios {
+  with_server(() => {
+    start_game(3, ["Ann", "Bob"])
+    transcripts = tasks.map(["Ann", "Bob"], name => play_to_end(name))
+    var codes = transcripts.map(transcript => code_in(transcript))
+    for seat, code in codes {
+      expect transcripts[seat].contains(
+        "You each have 90 seconds for a turn.\n{code_line}{code}\n\n== Round 1 of 3 ==\n"
+      )
+      expect not transcripts[1 - seat].contains(code)
+    }
+
+    codes.push(code_in(send("Ann", "start")))
+    codes.push(code_in(receive("Bob")))
+    expect Set.of(codes).size == 4
   })
 }

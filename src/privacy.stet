@@ -36,6 +36,12 @@ spec fn same_deal(a: CardTable, b: CardTable, viewer: Str) -> Bool {
   }
 }
 
+spec fn same_code(a: [Pass], b: [Pass], viewer: Str) -> Bool {
+  a.size == b.size and every at, pass in a {
+    pass.name == b[at].name and if pass.name == viewer { pass.code == b[at].code }
+  }
+}
+
 spec fn inbox(messages: [Message], viewer: Str) -> [Message] {
   opaque
   messages.filter(message => message.to == viewer)
@@ -74,17 +80,20 @@ pub fn leave_hides_hands(
   proof_only(look_alike(a, b, viewer))
 }
 
+// The other people's codes may differ too, so the viewer is told nothing of those either.
 pub fn start_hides_hands(
   edit a: CardTable,
   edit b: CardTable,
   viewer: Str,
   name: Str,
+  passes_a: [Pass],
+  passes_b: [Pass],
 ) -> ProofOnly<Bool> fails nothing {
-  proved require look_alike(a, b, viewer)
+  proved require look_alike(a, b, viewer) and same_code(passes_a, passes_b, viewer)
   claim result
 
-  in_a = refusal(() => a.start(name))
-  in_b = refusal(() => b.start(name))
+  in_a = refusal(() => a.start(name, passes_a))
+  in_b = refusal(() => b.start(name, passes_b))
   prove in_a == in_b
   prove a.seats == b.seats and same_face_up(a.game, b.game)
   proof_only(in_a == in_b and if same_deal(a, b, viewer) { look_alike(a, b, viewer) })

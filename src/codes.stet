@@ -1,0 +1,55 @@
+// The secret codes by which people get back to their seats. A code leaves this module only once, as
+// it's issued, and no table keeps one.
+import shared_state { Table, Visitor }
+
+// There are 32 of these, so a random byte picks each equally often.
+const alphabet = "23456789ABCDEFGHJKLMNPQRSTUVWXYZ"
+const code_size = 12  // That's 60 bits, so guesses need no limit.
+
+pub data Pass { name: Text, code: Text }
+
+type Owner { name: Text }
+
+pub type Codes { owners: Table<Text, Owner> = Table(), by_name: Table<Text, Text> = Table() }
+
+pub fn Codes.new() -> Codes { Codes {} }
+
+pub fn Codes.visit(edit self, edit visitor: Visitor) {
+  @owners.visit(edit visitor)
+  @by_name.visit(edit visitor)
+}
+
+pub fn Codes.issue(edit self, name: Str) -> Pass {
+  claim result.name == name
+
+  var code = random_code()
+  while @owners.has(code) { code = random_code() }
+  @owners.put(code, Owner { name })
+  @by_name.put(name, code)
+  Pass { name, code }
+}
+
+// Does nothing if they have no code.
+pub fn Codes.revoke(edit self, name: Str) {
+  @owners.remove(@by_name.get(name) else return)
+  @by_name.remove(name)
+}
+
+// Each code comes straight from the system's randomness, so nothing else gives it away.
+fn random_code() -> Text uses Random.bytes {
+  Random.bytes(code_size).map(byte => alphabet[byte % alphabet.size]).utf8_lossy()
+}
+
+test "each place in a code has each capital and digit about equally often, but for 0, O, 1 and I" {
+  drawn = List.filled_by(6400, _ => random_code())
+  expect drawn.all(code => code.size == 12) and Set.of(drawn).size == drawn.size
+  for place in 0..12 {
+    var counts = Map<u8, Int>()
+    for code in drawn { counts.increment(code[place]) }
+    expect counts.size == 32
+    for symbol, count in counts {
+      expect symbol is 'A'..='Z' | '0'..='9' and not "0O1I".has(symbol)
+      expect 100 < count < 300
+    }
+  }
+}
