@@ -1,14 +1,18 @@
 // The secret codes by which people get back to their seats. A code leaves this module only once, as
 // it's issued, and no table keeps one.
 import shared_state { Table, Visitor }
+import ./card_table { Refused }
 
 // There are 32 of these, so a random byte picks each equally often.
 const alphabet = "23456789ABCDEFGHJKLMNPQRSTUVWXYZ"
 const code_size = 12  // That's 60 bits, so guesses need no limit.
 
+// This keeps anyone from flooding a table with their going and coming back.
+const time_between_returns = 5s
+
 pub data Pass { name: Text, code: Text }
 
-type Owner { name: Text }
+type Owner { name: Text, last_return: MonotonicTime? = none }
 
 pub type Codes { owners: Table<Text, Owner> = Table(), by_name: Table<Text, Text> = Table() }
 
@@ -27,6 +31,17 @@ pub fn Codes.issue(edit self, name: Str) -> Pass {
   @owners.put(code, Owner { name })
   @by_name.put(name, code)
   Pass { name, code }
+}
+
+// Notes a return by this code, and says whose it is.
+pub fn Codes.redeem(edit self, code: Str, now: MonotonicTime) -> Text fails Refused {
+  edit owner = @owners.get_to_edit(code) else fail Refused { why: "No seat is held for that code." }
+  if owner.last_return is some(latest) and now < latest + time_between_returns {
+    fail Refused { why: "Wait a few seconds, and try again." }
+  }
+
+  owner.last_return = now
+  owner.name
 }
 
 // Does nothing if they have no code.

@@ -14,6 +14,7 @@ pub type Command =
   | start
   | play(Card)
   | leave
+  | back(code: Text)
   | quit
 
 pub fn parse(line: Str) -> Command? {
@@ -27,6 +28,7 @@ pub fn parse(line: Str) -> Command? {
     ["join", name] => :join(name)
     ["start"] => :start
     ["leave"] => :leave
+    ["back", code] => :back(code.upper_ascii())
     ["quit"] => :quit
     ["play", card] | [card] => :play(try cards.parse(card))
     else => none
@@ -42,11 +44,14 @@ pub const help = """
     CARD         play a card, such as NNE2
     look         show the wind, the trick, the scores and your hand
     leave        leave your table
+    back CODE    in place of your name, get your seat back if you were cut off
     rules        explain the game
     quit         hang up
   """
 
 expect parse("  JOIN  Ann ") == :join("ann")
+expect parse(" Back  ab2C ") == :back("AB2C")
+expect parse("back") is none
 expect parse("sw3") == :play(Card { point: :sw, gust: :gale })
 expect parse("play SW3") == parse("sw3")
 expect parse("open") == :open(4)

@@ -48,7 +48,16 @@ pub fn Guests.has(self, name: Str) -> Bool { @current.has(key(name)) }
 
 pub fn Guests.session_id(self, name: Str) -> Int { @current.at(key(name)) }
 
-pub fn Guests.add(edit self, name: Str) -> Session {
+pub fn Guests.is_current(self, session: Session) -> Bool {
+  @current.get(key(session.name)) == session.id
+}
+
+// Returns a new session for this name, and dismisses the one that had it.
+pub fn Guests.add(edit self, edit tx: Tx, name: Str) -> Session {
+  if @has(name) {
+    @dismiss(edit tx, name, "You've come back on another connection. Goodbye.")
+  }
+
   id = @next_session
   @next_session += 1
   @by_session.put(id, Guest { news_allowance: Bucket.full(news_limit, Clock.monotonic()) })
@@ -58,7 +67,7 @@ pub fn Guests.add(edit self, name: Str) -> Session {
 
 pub fn Guests.remove(edit self, session: Session) {
   @by_session.remove(session.id)
-  @current.remove(key(session.name))
+  if @is_current(session) { @current.remove(key(session.name)) }
 }
 
 // Queues one or more lines, and ends the last of them.
@@ -72,6 +81,11 @@ pub fn Guests.tell(edit self, edit tx: Tx, name: Str, lines: Str) {
   outbox.text.add(if outbox.is_last { "You fell too far behind. Goodbye." } else { lines })
   outbox.text.push('\n')
   tx.wake_all(doorbell(id))
+}
+
+// Like `tell`, unless another session has taken over from this one.
+pub fn Guests.reply(edit self, edit tx: Tx, session: Session, lines: Str) {
+  if @is_current(session) { @tell(edit tx, session.name, lines) }
 }
 
 // Like `tell`, unless the guest has had too much news lately. Then it sees that the last thing
@@ -103,7 +117,7 @@ pub fn Guests.take_outbox(edit self, id: Int) -> Outbox {
 
 test "a guest who falls too far behind is told once, and is sent nothing more" {
   var guests = Guests(), tx = Tx.for_test()
-  session = guests.add("Ann")
+  session = guests.add(edit tx, "Ann")
   for _ in 0..100 { guests.tell(edit tx, "Ann", "x".repeat(1023)) }
   outbox = guests.take_outbox(session.id)
   expect outbox.is_last

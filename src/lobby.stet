@@ -37,27 +37,58 @@ pub fn new() -> SharedState<Lobby> { shared_state.new(Lobby {}, Lobby.visit_tabl
 
 pub fn Lobby.arrive(edit self, edit tx: Tx, name: Name) -> Session fails Refused {
   if @guests.has(name) { fail Refused { why: "That name is taken. Try another." } }
-  session = @guests.add(name)
+  session = @guests.add(edit tx, name)
   @guests.tell(edit tx, name, "Welcome to the cloud, {name}.\n{command.help}")
   session
 }
 
+pub fn Lobby.come_back(edit self, edit tx: Tx, code: Str) -> Session fails Refused {
+  // The caller becomes the code's owner, and is the only one to be sent that person's look.
+  claim before Guests.add(_, _, name) {
+    last Codes.redeem(code: code) returned owner and name == owner
+  }
+
+  claim before CardTable.look(_, viewer) { Guests.add(name: viewer) returned _ }
+  claim before Guests.tell(_, _, to, _) {
+    Guests.add(name: to) returned _ or not CardTable.look called
+  }
+
+  name = @codes.redeem(code, Clock.monotonic())
+  id = @table_of(name) else panic("a code is revoked when its owner gets up")
+  session = @guests.add(edit tx, name)
+  @guests.tell(edit tx, name, "Welcome back, {name}.\n{@tables.at(id).look(name)}")
+  session
+}
+
 pub fn Lobby.depart(edit self, edit tx: Tx, session: Session) {
-  if @table_of(session.name) is some(id) { @leave(edit tx, session.name, id) }
+  if @guests.is_current(session) and @table_of(session.name) is some(id) {
+    @leave(edit tx, session.name, id)
+  }
+
   @guests.remove(session)
 }
 
-pub fn Lobby.run(edit self, edit tx: Tx, name: Str, order: Command) fails Refused {
+pub fn Lobby.run(edit self, edit tx: Tx, session: Session, order: Command) fails Refused {
   // A guest looks, plays and leaves only as themselves, and only they are sent what they looked at.
-  claim before CardTable.look(_, viewer) { viewer == name }
-  claim before CardTable.play(_, player, card, _) { player == name and order == :play(card) }
-  claim before CardTable.leave(_, leaver) { leaver == name }
-  claim before Guests.tell(_, _, to, _) { to == name or not CardTable.look called }
+  claim before CardTable.look(_, viewer) { viewer == session.name }
+  claim before CardTable.play(_, player, card, _) {
+    player == session.name and order == :play(card)
+  }
+
+  claim before CardTable.leave(_, leaver) { leaver == session.name }
+  claim before Guests.tell(_, _, to, _) { to == session.name or not CardTable.look called }
   claim CardTable.play_for_seat never called
 
   // Whether a card is too late is judged by the real time.
   claim before CardTable.play(_, _, _, at) { last Clock.monotonic returned now and at == now }
 
+  // Nothing is run for a connection once another has taken over from it.
+  claim if Guests.is_current(session: session) never returned true {
+    succeeds and identical(self, old self)
+  }
+
+  if not @guests.is_current(session) { return }
+  name = session.name
   match order {
     :help => @guests.tell(edit tx, name, command.help)
     :rules => @guests.tell(edit tx, name, words.rules())
@@ -84,7 +115,11 @@ pub fn Lobby.run(edit self, edit tx: Tx, name: Str, order: Command) fails Refuse
       @leave(edit tx, name, @own_table(name))
       @guests.tell(edit tx, name, "You leave the table.")
     }
-    :quit => @guests.dismiss(edit tx, name, "Fair winds!")
+    :back(_) => fail Refused { why: "Type that in place of your name, when you connect." }
+    :quit => {
+      if @table_of(name) is some(id) { @leave(edit tx, name, id) }
+      @guests.dismiss(edit tx, name, "Fair winds!")
+    }
   }
 }
 

@@ -23,7 +23,10 @@ fn Lobby.session(self, name: Str) -> Session { Session { name, id: @guests.sessi
 
 // A refused command drops its draft, as it does in the server.
 fn attempt(guest: Guest, order: Command) {
-  shared_state.change(Shared, (lobby, tx) => lobby.run(edit tx, guest.name, order)) catch _ {}
+  shared_state.change(
+    Shared,
+    (lobby, tx) => lobby.run(edit tx, lobby.session(guest.name), order),
+  ) catch _ {}
 }
 
 fn take_step(step: Step) {
@@ -234,7 +237,10 @@ fn Script.seen_from(self, seat: Size) -> (Text, Text) {
 
 // Returns why the command was refused, or "" if it wasn't.
 fn refusal(name: Str, order: Command) -> Text {
-  shared_state.change(Shared, (lobby, tx) => lobby.run(edit tx, name, order)) catch refused {
+  shared_state.change(
+    Shared,
+    (lobby, tx) => lobby.run(edit tx, lobby.session(name), order),
+  ) catch refused {
     return refused.why
   }
 

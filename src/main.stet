@@ -24,8 +24,8 @@ claim never uses game.Game.view except [
 
 claim never uses game.Game.refusal except [CardTable.play, CardTable.play_for_seat]
 
-// A guest looks and plays only through the function that's proved to use their own name.
-claim never uses CardTable.look except [Lobby.run]
+// A guest looks and plays only through the functions that are proved to use their own name.
+claim never uses CardTable.look except [Lobby.run, Lobby.come_back]
 claim never uses CardTable.play except [Lobby.run]
 
 // The server plays a card only through the function that's proved to wait until it's due.

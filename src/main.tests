@@ -782,6 +782,9 @@ test "look shows the trick and only your own hand, and rules works anywhere" wit
 }
 
 const code_line = "If you're cut off, reconnect and type: back "
+const no_seat = "No seat is held for that code.\n"
+const greeting = "~ Fishing for Weathervanes ~\nWhat is your name, monarch?\n"
+const replaced = "You've come back on another connection. Goodbye.\n"
 
 fn code_in(text: Str) -> Text {
   Text((text.cut_text(code_line).1 else panic("no code was sent")).cut('\n').0)
@@ -802,5 +805,112 @@ test "as each game starts, each person is told a new code, and nobody else is" w
     codes.push(code_in(send("Ann", "start")))
     codes.push(code_in(receive("Bob")))
     expect Set.of(codes).size == 4
+    for code in codes[..2] { expect send("caller", "back {code}").ends_with(no_seat) }
+  })
+}
+
+test "a code takes a seat over from its open connection, once in 5 seconds, and wins no time"
+    with scenarios {
+  with_server(() => {
+    start_game(3, ["Ann", "Bob"])
+    began = checkpoint()
+    code = code_in(receive("Ann"))
+    _ = receive("Bob")
+    look = send("Ann", "look")
+    expect look.ends_with("Your turn. Lead any card.\n")
+    expect send_part("Ann", "quit") == ""
+
+    wait_until(began, 50s)
+    expect send("second", "back {code}") == "{greeting}Welcome back, Ann.\n{look}"
+    last_words = write_bytes("Ann", "\n", 1s)
+    expect last_words.bytes() == replaced and last_words.is_closed()
+
+    wait_until(began, 54s)
+    expect send("third", "back {code}") == "{greeting}Wait a few seconds, and try again.\n"
+    expect send("second", "look") == look
+    wait_until(began, 56s)
+    expect send("third", "back {code}") == "Welcome back, Ann.\n{look}"
+    expect receive("second") == replaced
+
+    wait_until(began, 89.8s)
+    expect receive("Bob") == ""
+    wait_until(began, 90s)
+    expect receive("third").starts_with("Ann is out of time")
+  })
+}
+
+test "back takes a code only in place of a name, and by itself is a name" with scenarios {
+  with_server(() => {
+    start_game(3, ["Ann", "Bob"])
+    code = code_in(receive("Ann"))
+    _ = receive("Bob")
+    for name in ["Ann", "Bob"] {
+      for line in ["back {code}", "back nonsense"] {
+        expect send(name, line) == "Type that in place of your name, when you connect.\n"
+      }
+    }
+
+    expect send("Ann", "help").contains("\n  back CODE ")
+    expect send("caller", "back {code[..11]}") == greeting + no_seat
+    for wrong in ["{code}2", "Ann", "é"] { expect send("caller", "back {wrong}") == no_seat }
+    expect send("caller", "back").starts_with("Welcome to the cloud, back.")
+  })
+}
+
+test "a code outlasts a refused start, but not leave or quit" with scenarios {
+  with_server(() => {
+    start_game(3, ["Ann", "Bob"])
+    code = code_in(receive("Ann"))
+    expect send("Bob", "start").ends_with("The game has already started.\n")
+    expect send("second", "back {code}\n{each("leave", "quit")}").contains("Welcome back, Ann.")
+    close("second")
+    expect receive("Bob").starts_with("Ann leaves. A computer takes over as Ann's regent.\n")
+    expect send("third", "back {code}") == greeting + no_seat
+  })
+}
+
+test "a replaced connection that had stopped reading runs nothing more, and its end does nothing"
+    with scenarios {
+  with_server(() => {
+    start_game(3, ["Ann", "Bob"])
+    code = code_in(receive("Ann"))
+    _ = write_bytes("Ann", "rules\n".repeat(200) + "quit\n", 0s)
+    wait(1s)
+    card = offered(send("second", "back {code}"))[0]
+    expect send("second", card).starts_with("Ann plays {card}.")
+    _ = receive("Bob")
+    if each(false, true) {
+      backlog = read_until("Ann", replaced)
+      expect backlog.ends_with(replaced) and not backlog.contains("Ann plays")
+    }
+
+    wait(80s)
+    expect receive("Bob") == "" and receive("second") == ""
+    expect send("second", "look").ends_with("Waiting for Bob...\n")
+  })
+}
+
+test "when a card races with three returns by one code, one connection has the seat"
+    with scenarios {
+  with_server(() => {
+    start_game(3, ["Ann", "Bob"])
+    opening = receive("Ann")
+    _ = receive("Bob")
+    card = offered(opening)[0]
+    (first, others) = simulate(
+      only: [],
+      () => tasks.all(
+        () => send("Ann", "{card}\ndance\n{"x".repeat(300)}"),
+        () => tasks.map_index(3, i => send("client-{i}", "back {code_in(opening)}")),
+      ),
+    )
+
+    expect first.ends_with(replaced)
+    expect others.count(reply => reply == "{greeting}Wait a few seconds, and try again.\n") == 2
+    winner = others.find_where(reply => reply.contains("Welcome back")) else panic("nobody won")
+    expect others[winner] == "{greeting}Welcome back, Ann.\n{send("client-{winner}", "look")}"
+    was_played = receive("Bob").contains("Ann plays {card}.")
+    expect first.contains("Ann plays {card}.") == was_played
+    expect others[winner].contains("Ann played {card}.") == was_played
   })
 }

@@ -3,6 +3,7 @@ import net
 import shared_state
 import tasks
 import server/listener
+import ./card_table { Refused }
 import ./command
 import ./guests { Name, Session }
 import ./line_reader { LineReader, max_line_size }
@@ -40,45 +41,49 @@ pub fn handle_connection(edit connection: listener.Connection) {
       () => shared_state.read(Shared, lobby => lobby.guests.has_output(visit.session.id)),
     ) else continue
     match line {
-      :text(text) => run_line(visit.session.name, text)
+      :text(text) => run_line(visit.session, text)
       // A slip of the keyboard shouldn't cost a player their seat.
-      :too_long => connection.send("That line is too long.\n")
+      :too_long => reply(visit.session, "That line is too long.")
     }
   }
 }
 
-fn run_line(name: Str, line: Str) {
-  order = command.parse(line) else return tell(name, "That isn't a command. Type help for a list.")
-  shared_state.change(Shared, (lobby, tx) => lobby.run(edit tx, name, order)) catch refused {
-    tell(name, refused.why)
+fn run_line(session: Session, line: Str) {
+  order =
+    command.parse(line) else return reply(session, "That isn't a command. Type help for a list.")
+  shared_state.change(Shared, (lobby, tx) => lobby.run(edit tx, session, order)) catch refused {
+    reply(session, refused.why)
   }
 }
 
-fn tell(name: Str, line: Str) {
-  shared_state.change(Shared, (lobby, tx) => lobby.guests.tell(edit tx, name, line))
+fn reply(session: Session, line: Str) {
+  shared_state.change(Shared, (lobby, tx) => lobby.guests.reply(edit tx, session, line))
 }
 
-// Asks until it gets a name that's free. Returns none if the caller quits instead.
+// Asks until it gets a name that's free or a code that works. Returns none if the caller quits
+// instead.
 fn ask_name(edit connection: listener.Connection) -> Visit? {
   loop {
     connection.mark_idle()
     line = connection.read_line(max_line_size).utf8_lossy()
     if command.parse(line) is some(:quit) { return none }
-    name = Name.of(line.trim()) else {
-      connection.send("A name is 1 to 16 letters or digits, with no spaces. Try another.\n")
-      continue
-    }
-
-    session = shared_state.change(
-      Shared,
-      (lobby, tx) => lobby.arrive(edit tx, name),
-    ) catch refused {
+    session = admit(line) catch refused {
       connection.send("{refused.why}\n")
       continue
     }
 
     return Visit { session }
   }
+}
+
+fn admit(line: Str) -> Session fails Refused {
+  if command.parse(line) is some(:back(code)) {
+    return shared_state.change(Shared, (lobby, tx) => lobby.come_back(edit tx, code))
+  }
+
+  name = Name.of(line.trim())
+    else fail Refused { why: "A name is 1 to 16 letters or digits, with no spaces. Try another." }
+  shared_state.change(Shared, (lobby, tx) => lobby.arrive(edit tx, name))
 }
 
 // The listener calls this whenever a connection ends, unless handle_connection returned normally.
