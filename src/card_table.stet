@@ -31,8 +31,10 @@ pub type CardTable {
   claim every pub method {
     if (old self).has_turn_or_no_game() { @has_turn_or_no_game() }
   }
-  // Nothing but a card or a new game restarts the clock, so nobody can stall by typing.
-  claim every pub method {
+  // Computers and those who are away get up when the game ends.
+  claim if @game is none { @seats.monarchs.all(monarch => monarch.is_connected()) }
+  // Nothing but a card, a new game or a return restarts the clock, so nobody can stall by typing.
+  claim every pub method except [come_back] {
     @turn_began == old @turn_began or Game.play returned _ or Game.new called
   }
   // A card is played only by its holder or for them, and only one at a time.
@@ -120,6 +122,58 @@ pub fn CardTable.leave(edit self, name: Str) {
 
   _ = @seats.monarchs.remove(seat)
   if not @seats.people().is_empty() { @mail.append(mail.seating_news(@seats, name, "leaves")) }
+}
+
+pub fn CardTable.cut_off(edit self, name: Str) {
+  require @is_playing()
+
+  // They're away, and keep their seat, their name and any miss. The game and its clock go on.
+  claim sets_away(old @seats, (old @seats).seat_of(name), true, @seats)
+  claim @game == old @game and @turn_began == old @turn_began
+
+  seat = @seats.seat_of(name)
+  @seats.monarchs[seat].is_away = true
+  @announce("{name} is cut off. A computer plays for them until they're back.")
+}
+
+// They may not be away, since the server may not have noticed that they were cut off.
+pub fn CardTable.come_back(edit self, name: Str, now: MonotonicTime) {
+  // They have their own seat, with any miss, and every hand, chain and score is as it was.
+  claim sets_away(old @seats, (old @seats).seat_of(name), false, @seats)
+  claim @game == old @game
+
+  // It restarts the clock, unless a connected person was already waiting for another seat.
+  claim @turn_began == if (old self).is_anyone_waiting() { old @turn_began } else { now }
+
+  if not @is_anyone_waiting() { @turn_began = now }
+  seat = @seats.seat_of(name)
+  if @seats.monarchs[seat].is_away { @announce("{name} is back.") }
+  @seats.monarchs[seat].is_away = false
+}
+
+spec fn sets_away(before: Seats, seat: Int, is_away: Bool, after: Seats) -> Bool {
+  after.monarchs.size == before.monarchs.size and every other, monarch in before.monarchs {
+    after.monarchs[other] == if other == seat { Monarch { ..monarch, is_away } } else { monarch }
+  }
+}
+
+fn CardTable.is_anyone_waiting(self) -> Bool {
+  claim result == any seat in 0..@seats.monarchs.size { @is_waiting(seat) }
+
+  turn = @current().board.turn()
+  for seat, monarch in @seats.monarchs {
+    if monarch.is_connected() and seat != turn { return true }
+  }
+
+  false
+}
+
+// A connected person sits here, and it's another seat's turn.
+spec fn CardTable.is_waiting(self, seat: Int) -> Bool {
+  0 <= seat < @seats.monarchs.size
+    and @seats.monarchs[seat].is_connected()
+    and @game is some(game)
+    and seat != game.board.turn()
 }
 
 // `passes` has each person's code for this game.
@@ -218,9 +272,9 @@ pub fn CardTable.due(self, pause: Duration) -> MonotonicTime? {
   claim if @game is none { result is none }
   claim if @game is some(game) {
     monarch = @seats.monarchs[game.board.turn()]
-    if monarch.is_computer {
+    if not monarch.is_connected() {
       result == @turn_began + pause
-    } else if @seats.monarchs.count(other => not other.is_computer) > 1 {
+    } else if @seats.monarchs.count(other => other.is_connected()) > 1 {
       result == @turn_began + if monarch.miss is not none { 15s } else { 90s }
     } else {
       result is none
@@ -230,14 +284,14 @@ pub fn CardTable.due(self, pause: Duration) -> MonotonicTime? {
   // No person ever waits more than 90 seconds for another seat, unless the computers are slower.
   claim if @game is some(game) and pause <= 90s {
     every seat, monarch in @seats.monarchs {
-      if not monarch.is_computer and seat != game.board.turn() {
+      if monarch.is_connected() and seat != game.board.turn() {
         result is some(due) and due <= @turn_began + 90s
       }
     }
   }
 
   monarch = @seats.monarchs[(try @game).board.turn()]
-  if monarch.is_computer { return @turn_began + pause }
+  if not monarch.is_connected() { return @turn_began + pause }
   if @seats.people().size == 1 { return none }  // Nobody else is waiting.
   @turn_began + if monarch.miss is not none { turn_limit_after_miss } else { turn_limit }
 }
@@ -257,9 +311,9 @@ pub fn CardTable.play_for_seat(edit self, now: MonotonicTime) {
       self,
     )
 
-  // While the game lasts, a person's miss is noted with that card, and nobody else's changes.
+  // While the game lasts, a connected person's miss is noted with that card, and no other changes.
   claim if old @game is some(game) and @game is not none {
-    if (old @seats.monarchs)[game.board.turn()].is_computer {
+    if not (old @seats.monarchs)[game.board.turn()].is_connected() {
       @seats == old @seats
     } else {
       not game.board.is_round_over()
@@ -283,11 +337,11 @@ spec fn sets_miss(before: Seats, seat: Int, miss: Miss?, after: Seats) -> Bool {
   }
 }
 
-// If it's a person's turn, they've missed it.
+// If it's a connected person's turn, they've missed it.
 fn CardTable.after_timeout(take self, miss: Miss) -> CardTable {
   seat = @current().board.turn()
-  Monarch { name, is_computer, .. } = copy @seats.monarchs[seat]
-  if is_computer { return self }
+  if not @seats.monarchs[seat].is_connected() { return self }
+  name = @seats.monarchs[seat].name
   @seats.monarchs[seat].miss = miss
   @announce("{name} is out of time, so a computer picks their card.")
   @mail.push(Message {
@@ -320,7 +374,7 @@ spec fn is_play(before: CardTable, card: Card, after: CardTable) -> Bool {
     and game.after(card) returns played
     and played.leads_to(after.game)
     and after.seats
-      == (if after.game is none { before.seats.without_computers() } else { before.seats })
+      == (if after.game is none { before.seats.only_connected() } else { before.seats })
     and mail.report(before.seats, game.board, card, played) returns _
     and mail.next_step(after.seats, after.game) returns _
     and after.mail
@@ -332,7 +386,7 @@ spec fn is_play(before: CardTable, card: Card, after: CardTable) -> Bool {
 fn CardTable.end_round(edit self) {
   if not @current().is_last_round() { return @current().next_round(cards.shuffled_deck()) }
   @game = none
-  @seats = @seats.without_computers()
+  @seats = @seats.only_connected()
 }
 
 fn CardTable.move_on(edit self) {

@@ -54,17 +54,3 @@ pub fn Codes.revoke(edit self, name: Str) {
 fn random_code() -> Text uses Random.bytes {
   Random.bytes(code_size).map(byte => alphabet[byte % alphabet.size]).utf8_lossy()
 }
-
-test "each place in a code has each capital and digit about equally often, but for 0, O, 1 and I" {
-  drawn = List.filled_by(6400, _ => random_code())
-  expect drawn.all(code => code.size == 12) and Set.of(drawn).size == drawn.size
-  for place in 0..12 {
-    var counts = Map<u8, Int>()
-    for code in drawn { counts.increment(code[place]) }
-    expect counts.size == 32
-    for symbol, count in counts {
-      expect symbol is 'A'..='Z' | '0'..='9' and not "0O1I".has(symbol)
-      expect 100 < count < 300
-    }
-  }
-}

@@ -37,6 +37,10 @@ pub fn new() -> SharedState<Lobby> { shared_state.new(Lobby {}, Lobby.visit_tabl
 
 pub fn Lobby.arrive(edit self, edit tx: Tx, name: Name) -> Session fails Refused {
   if @guests.has(name) { fail Refused { why: "That name is taken. Try another." } }
+  if @table_of(name) is not none {
+    fail Refused { why: "That name is away from a game. Type back and your code, or try another." }
+  }
+
   session = @guests.add(edit tx, name)
   @guests.tell(edit tx, name, "Welcome to the cloud, {name}.\n{command.help}")
   session
@@ -53,16 +57,22 @@ pub fn Lobby.come_back(edit self, edit tx: Tx, code: Str) -> Session fails Refus
     Guests.add(name: to) returned _ or not CardTable.look called
   }
 
-  name = @codes.redeem(code, Clock.monotonic())
+  now = Clock.monotonic()
+  name = @codes.redeem(code, now)
   id = @table_of(name) else panic("a code is revoked when its owner gets up")
   session = @guests.add(edit tx, name)
+  @change_table(edit tx, id, card_table => card_table.come_back(name, now))
   @guests.tell(edit tx, name, "Welcome back, {name}.\n{@tables.at(id).look(name)}")
   session
 }
 
 pub fn Lobby.depart(edit self, edit tx: Tx, session: Session) {
   if @guests.is_current(session) and @table_of(session.name) is some(id) {
-    @leave(edit tx, session.name, id)
+    if @tables.at(id).is_playing() {
+      @change_table(edit tx, id, card_table => card_table.cut_off(session.name))
+    } else {
+      @leave(edit tx, session.name, id)
+    }
   }
 
   @guests.remove(session)
@@ -182,9 +192,14 @@ fn Lobby.join(edit self, edit tx: Tx, name: Str, id: Int) fails Refused {
 }
 
 fn Lobby.leave(edit self, edit tx: Tx, name: Str, id: Int) {
+  @unseat(name)
+  @change_table(edit tx, id, card_table => card_table.leave(name))
+}
+
+// If they're away, this frees their name too.
+fn Lobby.unseat(edit self, name: Str) {
   @seating.remove(guests.key(name))
   @codes.revoke(name)
-  @change_table(edit tx, id, card_table => card_table.leave(name))
 }
 
 // Every change to a table goes through here, which delivers its mail and closes it once it's empty.
@@ -207,6 +222,7 @@ fn Lobby.change_table<E>(edit self, edit tx: Tx, id: Int, change: fn(edit CardTa
 
   edit card_table = @tables.at_to_edit(id)
   was_playing = card_table.is_playing()
+  were_away = card_table.seats.away()
   change(edit card_table)
   messages = card_table.take_mail()
   for at, message in messages {
@@ -225,12 +241,15 @@ fn Lobby.change_table<E>(edit self, edit tx: Tx, id: Int, change: fn(edit CardTa
 
   if was_playing and not card_table.is_playing() {
     for name in card_table.seats.people() { @codes.revoke(name) }
+    for name in were_away { @unseat(name) }
   }
 
-  if card_table.seats.people().is_empty() {
-    @tables.remove(id)
-    @unwatched.remove(id)
-  }
-
+  if @tables.at(id).seats.people().is_empty() { @close(id) }
   tx.wake_all(table_changed.derive(id))
+}
+
+fn Lobby.close(edit self, id: Int) {
+  for name in @tables.at(id).seats.away() { @unseat(name) }
+  @tables.remove(id)
+  @unwatched.remove(id)
 }

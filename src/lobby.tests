@@ -12,6 +12,8 @@ type Step =
   | look(Guest)
   | leave(Guest)
   | reconnect(Guest)
+  | hang_up(Guest)
+  | come_back(Guest)
   | try_every_card(Guest)
   | let_time_pass(cards: u8)
 
@@ -21,8 +23,33 @@ fn arrive(name: Str) {
 
 fn Lobby.session(self, name: Str) -> Session { Session { name, id: @guests.session_id(name) } }
 
+fn is_connected(name: Str) -> Bool { shared_state.read(Shared, lobby => lobby.guests.has(name)) }
+
+fn hang_up(name: Str) {
+  if not is_connected(name) { return }
+  shared_state.change(Shared, (lobby, tx) => lobby.depart(edit tx, lobby.session(name)))
+}
+
+// Connects by their code if they have one, or else by their name. Returns false if that's refused.
+fn connect(name: Str) -> Bool {
+  shared_state.change(Shared, (lobby, tx) => {
+    replaced = if lobby.guests.has(name) { lobby.session(name) } else { none }
+    _ = match codes.code_of(lobby.codes, name) {
+      some(code) => lobby.come_back(edit tx, code)
+      none => lobby.arrive(edit tx, name)
+    }
+
+    if replaced is some(session) { lobby.depart(edit tx, session) }
+  }) catch _ {
+    return false
+  }
+
+  true
+}
+
 // A refused command drops its draft, as it does in the server.
 fn attempt(guest: Guest, order: Command) {
+  if not is_connected(guest.name) { return }
   shared_state.change(
     Shared,
     (lobby, tx) => lobby.run(edit tx, lobby.session(guest.name), order),
@@ -36,10 +63,12 @@ fn take_step(step: Step) {
     :start(guest) => attempt(guest, :start)
     :look(guest) => attempt(guest, :look)
     :leave(guest) => attempt(guest, :leave)
-    :reconnect(guest) => shared_state.change(Shared, (lobby, tx) => {
-      lobby.depart(edit tx, lobby.session(guest.name))
-      _ = lobby.arrive(edit tx, guest.name)
-    })
+    :reconnect(guest) => {
+      hang_up(guest.name)
+      _ = connect(guest.name)
+    }
+    :hang_up(guest) => hang_up(guest.name)
+    :come_back(guest) => _ = connect(guest.name)
     :try_every_card(guest) => for card in cards.deck { attempt(guest, :play(card)) }
     :let_time_pass(count) => for _ in 0..count {
       _ = tasks.sleep(90s)
@@ -51,12 +80,19 @@ fn take_step(step: Step) {
 }
 
 fn Lobby.is_consistent(self) -> Bool {
-  var seated = 0
+  var seated = 0, playing = List<Text>()
   for id in @tables.keys() {
-    people = @tables.at(id).seats.people()
-    if people.is_empty() or people.any(name => @table_of(name) != id) { return false }
-    seated += people.size
+    (people, away) = (@tables.at(id).seats.people(), @tables.at(id).seats.away())
+    if people.is_empty() or (people + away).any(name => @table_of(name) != id) { return false }
+    if people.any(name => not @guests.has(name)) or away.any(name => @guests.has(name)) {
+      return false
+    }
+
+    seated += people.size + away.size
+    if @tables.at(id).is_playing() { playing.append(people + away) }
   }
+
+  if not codes.are_held_by(@codes, playing) { return false }
 
   // However far behind the timekeeper is, a table waits only behind others that are open.
   seated == @seating.size() and @unwatched.size() <= @tables.size()
@@ -72,12 +108,12 @@ test "whatever guests do, each sits where the lobby thinks, and nothing outlasts
     expect shared_state.read(Shared, lobby => lobby.is_consistent())
   }
 
-  shared_state.change(Shared, (lobby, tx) => {
-    for guest in Guest.all { lobby.depart(edit tx, lobby.session(guest.name)) }
-
+  for guest in Guest.all { hang_up(guest.name) }
+  shared_state.read(Shared, lobby => {
     // This names every field, so a new one has to be accounted for here.
-    Lobby { guests: _, tables, seating, unwatched, codes: _, next_table: _ } = lobby
+    Lobby { guests: _, tables, seating, unwatched, codes: issued, next_table: _ } = lobby
     expect tables.is_empty() and seating.is_empty() and unwatched.is_empty()
+    expect codes.are_held_by(issued, [])
   })
 }
 
@@ -88,6 +124,7 @@ const bobs_steps: List<Step> = [
   :look(:bob),
   :leave(:bob),
   :reconnect(:bob),
+  :come_back(:bob),
   :try_every_card(:bob),
 ]
 

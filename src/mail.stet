@@ -63,7 +63,7 @@ fn turn(seats: Seats, game: Game) -> List<Message> {
     []
   }
 
-  if seats.monarchs[game.board.turn()].is_computer { return heading }
+  if not seats.monarchs[game.board.turn()].is_connected() { return heading }
   heading + prompts(seats, game)
 }
 
@@ -83,8 +83,9 @@ pub fn look(seats: Seats, game: Game, name: Str) -> Text {
   // On one's own turn, the prompt shows the hand.
   is_own_turn = seats.seat_of(name) == game.board.turn()
   own_hand = if is_own_turn { "" } else { "{hand(seats, game, name)}\n" }
+  away = if seats.away().is_empty() { "" } else { "Away: {seats.away().join(", ")}.\n" }
   [
-    "Round {game.round} of {seats.count}. Scores, if the chains hold:",
+    "{away}Round {game.round} of {seats.count}. Scores, if the chains hold:",
     standings(seats, game),
     words.scene(game.board, seats.names()),
     own_hand + prompt(seats, game, name),

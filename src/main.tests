@@ -338,7 +338,7 @@ test "a computer takes over from a player who leaves or is cut off, even on thei
     close("Cat")
     transcript = play_to_end("Bob")
     expect transcript.count("Ann's regent plays") == 27
-    expect transcript.count("Cat's regent plays") == 27
+    expect transcript.count("Cat plays") == 27
     expect ending(transcript).contains("At the table: Bob (1 of 3 seats).\nBob can type start")
     expect receive("Ann") == ""
   })
@@ -347,6 +347,7 @@ test "a computer takes over from a player who leaves or is cut off, even on thei
 test "a newcomer who takes a departed player's name doesn't get their hand" with scenarios {
   with_server(() => {
     start_game(3, ["Ann", "Bob"])
+    _ = send("Bob", "quit")
     close("Bob")
     wait(1s)
     arrive(["Bob"])
@@ -520,8 +521,8 @@ test "a player who types but never reads is cut off, and delays nobody's replies
     expect send("Bob", "look").ends_with("Waiting for Ann...\n")
     wait(10s)
     transcript = play_to_end("Bob")
-    expect transcript.starts_with("Ann leaves. A computer takes over as Ann's regent.\n")
-    expect transcript.count("Ann's regent plays") == 27
+    expect transcript.starts_with(cut_off("Ann"))
+    expect transcript.count("Ann plays") == 27
   })
 }
 
@@ -539,11 +540,11 @@ test "a game goes on when its players play, leave and hang up at the same time" 
     )
     wait(5s)
     text = receive("Dan")
-    expect text.count(" leaves. A computer takes over") == 3
+    expect text.count(" leaves. A computer takes over") == 2 and text.count(cut_off("Cat")) == 1
     expect text.lines()
-        .filter(line => line.contains(" plays "))
+        .filter(line => line.contains("The wind swings"))
         .map(line => line.cut_text(" plays ").0)
-      == ["Ann", "Bob's regent", "Cat's regent"]
+      == ["Ann", "Bob's regent", "Cat"]
     expect text.contains("Ann plays {card}.") and text.count("Your turn.") == 1
   })
 }
@@ -912,5 +913,109 @@ test "when a card races with three returns by one code, one connection has the s
     was_played = receive("Bob").contains("Ann plays {card}.")
     expect first.contains("Ann plays {card}.") == was_played
     expect others[winner].contains("Ann played {card}.") == was_played
+  })
+}
+
+fn cut_off(name: Str) -> Text {
+  "{name} is cut off. A computer plays for them until they're back.\n"
+}
+
+// Returns the look that follows the welcome.
+fn come_back(name: Str, code: Str) -> Text {
+  reply = send(name, "back {code}")
+  Text(reply.strip_prefix("{greeting}Welcome back, {name}.\n") else panic("no welcome: {reply}"))
+}
+
+fn expect_miss_at(name: Str, since: Checkpoint, limit: Duration) {
+  wait_until(since, limit - 500ms)
+  expect not receive(name).contains("out of time")
+  wait_until(since, limit)
+  expect receive(name).starts_with("{name} is out of time")
+}
+
+test "someone who is cut off is played for, keeps their name, and comes back to their hand"
+    with scenarios {
+  with_server(() => {
+    start_game(3, ["Ann", "Bob"])
+    opening = receive("Ann")
+    _ = receive("Bob")
+    close("Ann")
+    text = read_until("Bob", "Your turn.")
+    expect text.starts_with("{cut_off("Ann")}Ann plays ")
+    expect send("Bob", "look").starts_with("Away: Ann.\nRound 1 of 3.")
+
+    expect send("Mal", "ann")
+      == "{greeting}That name is away from a game. Type back and your code, or try another.\n"
+    arrive(["Mal"])
+    expect send("Mal", "join Ann") == "That table is in the middle of a game.\n"
+    wait(5m)
+    expect receive("Bob") == ""
+
+    returned = checkpoint()
+    look = come_back("Ann", code_in(opening).lower_ascii())
+    lead = cards.one(last_card(text, "Ann"))
+    expect cards_in(look) == [lead] + cards_in(opening)[..9].filter(card => card != lead)
+    expect look.starts_with("Round 1 of 3.") and look.ends_with("Waiting for Bob...\n")
+    expect receive("Bob") == "Ann is back.\n"
+    expect_miss_at("Bob", returned, 90s)
+    _ = read_until("Ann", "Your turn.")
+    expect_miss_at("Ann", checkpoint(), 90s)
+  })
+}
+
+test "a return doesn't restart the clock if someone was waiting all along" with scenarios {
+  with_server(() => {
+    start_game(3, ["Ann", "Bob", "Cat"])
+    opening = receive("Ann")
+    led = checkpoint()
+    _ = send("Ann", offered(opening)[0])
+    wait_until(led, 30s)
+    close("Ann")
+    wait_until(led, 60s)
+    _ = come_back("Ann", code_in(opening))
+    expect_miss_at("Bob", led, 90s)
+  })
+}
+
+test "a return doesn't clear a miss" with scenarios {
+  with_server(() => {
+    start_game(3, ["Ann", "Bob"])
+    began = checkpoint()
+    text = read_until("Ann", "out of time")
+    close("Ann")
+    wait_until(began, 91s)
+    _ = come_back("Ann", code_in(text))
+    wait_until(began, 92s)
+    expect send("Ann", "N1") == "Too late. A computer played {last_card(text, "Ann")} for you.\n"
+    _ = read_until("Ann", "Your turn.")
+    expect_miss_at("Ann", checkpoint(), 15s)
+  })
+}
+
+test "look lists those who are away in seat order" with scenarios {
+  with_server(() => {
+    start_game(3, ["Ann", "Bob", "Cat"])
+    for name in ["Cat", "Ann"] {
+      close(name)
+      _ = read_until("Bob", cut_off(name))
+    }
+
+    _ = read_until("Bob", "Your turn.")
+    expect send("Bob", "look").starts_with("Away: Ann, Cat.\nRound 1 of 3.")
+  })
+}
+
+test "someone who stays away is scored under their name, and then gets up" with scenarios {
+  with_server(() => {
+    start_game(3, ["Ann", "Bob"])
+    code = code_in(receive("Ann"))
+    close("Ann")
+    transcript = play_to_end("Bob")
+    _ = referee.check_game(transcript, first_computer: 2)
+    expect not transcript.contains("out of time") and ending(transcript).contains("\n  Ann  ")
+    expect ending(transcript).contains("! ==\nAt the table: Bob (1 of 3 seats).\n")
+    expect send("Bob", "start").contains("In order of play: Bob, King Boreas, Queen Zephyra.")
+    expect send("Ann", "back {code}") == greeting + no_seat
+    arrive(["Ann"])
   })
 }

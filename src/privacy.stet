@@ -80,6 +80,35 @@ pub fn leave_hides_hands(
   proof_only(look_alike(a, b, viewer))
 }
 
+pub fn cut_off_hides_hands(
+  edit a: CardTable,
+  edit b: CardTable,
+  viewer: Str,
+  name: Str,
+) -> ProofOnly<Bool> fails nothing {
+  proved require look_alike(a, b, viewer)
+  claim result
+
+  a.cut_off(name)
+  b.cut_off(name)
+  proof_only(look_alike(a, b, viewer))
+}
+
+pub fn come_back_hides_hands(
+  edit a: CardTable,
+  edit b: CardTable,
+  viewer: Str,
+  name: Str,
+  now: MonotonicTime,
+) -> ProofOnly<Bool> fails nothing {
+  proved require look_alike(a, b, viewer)
+  claim result
+
+  a.come_back(name, now)
+  b.come_back(name, now)
+  proof_only(look_alike(a, b, viewer))
+}
+
 // The other people's codes may differ too, so the viewer is told nothing of those either.
 pub fn start_hides_hands(
   edit a: CardTable,

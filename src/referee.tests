@@ -94,6 +94,7 @@ fn check_standings(text: Str, names: [Text], scores: [Int], model: Model) {
 }
 
 fn read_play(line: Str) -> Play? {
+  if line.contains(" is cut off. ") { return none }
   (name, rest) = line.cut_text(" plays ")
   label = (try rest).cut('.').0
   Play { name, card: cards.one(label), wind: between(line, "swings to ", ".") }

@@ -7,15 +7,31 @@ const computer_names: List<Text> = ["King Boreas", "Queen Zephyra", "Sultan Simo
 // The card that the server played for someone who was out of time, and when.
 pub data Miss { card: Card, at: MonotonicTime }
 
-// `miss` is set if they missed their last turn.
-pub data Monarch { name: Text, is_computer: Bool = false, miss: Miss? = none }
+// `miss` is set if they missed their last turn. Someone who is away was cut off, and may come back.
+pub data Monarch {
+  name: Text,
+  is_computer: Bool = false,
+  is_away: Bool = false,
+  miss: Miss? = none,
+}
+
+// A computer plays for any seat whose monarch isn't.
+pub fn Monarch.is_connected(self) -> Bool {
+  claim result == not (@is_computer or @is_away)
+
+  not @is_computer and not @is_away
+}
 
 // `monarchs` is by seat.
 pub data Seats { count: SeatCount, monarchs: List<Monarch> = [] }
 
-// In the order in which they sat down. The first is the host.
+// Those who are connected, in the order in which they sat down. The first is the host.
 pub fn Seats.people(self) -> List<Text> {
-  @monarchs.filter(monarch => not monarch.is_computer).map(monarch => monarch.name)
+  @monarchs.filter(monarch => monarch.is_connected()).map(monarch => monarch.name)
+}
+
+pub fn Seats.away(self) -> List<Text> {
+  @monarchs.filter(monarch => monarch.is_away).map(monarch => monarch.name)
 }
 
 pub fn Seats.names(self) -> List<Text> {
@@ -41,7 +57,7 @@ pub fn Seats.seat_of(self, name: Str) -> Size {
 }
 
 pub fn Seats.host(self) -> Text {
-  claim if @monarchs.first() is some(first) and not first.is_computer { result == first.name }
+  claim if @monarchs.first() is some(first) and first.is_connected() { result == first.name }
 
   @people()[0]
 }
@@ -60,6 +76,6 @@ pub fn Seats.with_computers(self) -> Seats {
   }
 }
 
-pub fn Seats.without_computers(self) -> Seats {
-  Seats { count: @count, monarchs: @monarchs.filter(monarch => not monarch.is_computer) }
+pub fn Seats.only_connected(self) -> Seats {
+  Seats { count: @count, monarchs: @monarchs.filter(monarch => monarch.is_connected()) }
 }
