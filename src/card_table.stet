@@ -267,12 +267,15 @@ pub fn CardTable.look(self, name: Str) -> Text {
   mail.look(@seats, @game else return @seats.roll_call(), name)
 }
 
-// When the server is to play the next card, or none if that's left to a person.
+// When the server is to play the next card, or none if that's left to a person or nobody is
+// connected.
 pub fn CardTable.due(self, pause: Duration) -> MonotonicTime? {
   claim if @game is none { result is none }
   claim if @game is some(game) {
     monarch = @seats.monarchs[game.board.turn()]
-    if not monarch.is_connected() {
+    if not @seats.monarchs.any(other => other.is_connected()) {
+      result is none
+    } else if not monarch.is_connected() {
       result == @turn_began + pause
     } else if @seats.monarchs.count(other => other.is_connected()) > 1 {
       result == @turn_began + if monarch.miss is not none { 15s } else { 90s }
@@ -291,8 +294,10 @@ pub fn CardTable.due(self, pause: Duration) -> MonotonicTime? {
   }
 
   monarch = @seats.monarchs[(try @game).board.turn()]
+  connected = @seats.people().size
+  if connected == 0 { return none }
   if not monarch.is_connected() { return @turn_began + pause }
-  if @seats.people().size == 1 { return none }  // Nobody else is waiting.
+  if connected == 1 { return none }  // Nobody else is waiting.
   @turn_began + if monarch.miss is not none { turn_limit_after_miss } else { turn_limit }
 }
 

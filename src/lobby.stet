@@ -11,6 +11,10 @@ import ./words
 
 const max_tables_listed = 20
 
+// A game stands still while someone is away from it and nobody is connected.
+const max_time_still = 10m
+const max_games_still = 10_000
+
 pub const table_opened = tasks.Notify.new()
 pub const table_changed = tasks.Notify.new()  // derived by the table's id
 
@@ -18,10 +22,11 @@ pub shared port Shared = SharedState<Lobby>
 
 pub type Lobby {
   pub guests: Guests = Guests(),
-  tables: Table<Int, CardTable> = Table(),  // Each has at least one person.
-  seating: Table<Text, Int> = Table(),      // the table of each seated guest, by their name's key
-  unwatched: KeyQueue<Int> = KeyQueue(),    // open tables that the timekeeper has yet to pick up
-  codes: Codes = Codes(),                   // one for each person in a game
+  tables: Table<Int, CardTable> = Table(),  // Each has someone who is connected or away.
+  seating: Table<Text, Int> = Table(),  // the table of each seated guest, by their name's key
+  unwatched: KeyQueue<Int> = KeyQueue(),  // open tables that the timekeeper has yet to pick up
+  still: Table<Int, MonotonicTime> = Table(),  // the tables that stand still, and when each closes
+  codes: Codes = Codes(),  // one for each person in a game
   next_table: Int = 1,
 }
 
@@ -30,6 +35,7 @@ fn Lobby.visit_tables(edit self, edit visitor: Visitor) {
   @tables.visit(edit visitor)
   @seating.visit(edit visitor)
   @unwatched.visit(edit visitor)
+  @still.visit(edit visitor)
   @codes.visit(edit visitor)
 }
 
@@ -135,11 +141,12 @@ pub fn Lobby.run(edit self, edit tx: Tx, session: Session, order: Command) fails
 
 pub fn Lobby.next_unwatched(edit self) -> Int? { @unwatched.pop_front() }
 
-// When the server next has to play a card at a table.
+// When the server next has to play a card at a table, or close it.
 pub type Alarm = at(MonotonicTime) | off | closed
 
 pub fn Lobby.alarm(self, id: Int, pause: Duration) -> Alarm {
   card_table = @tables.get(id) else return :closed
+  if @still.get(id) is some(closes) { return :at(closes) }
   :at(card_table.due(pause) else return :off)
 }
 
@@ -153,9 +160,13 @@ pub fn Lobby.play_if_due(edit self, edit tx: Tx, id: Int, pause: Duration) {
   }
 
   now = Clock.monotonic()
-  if @alarm(id, pause) is :at(due) and due <= now {
+  if @tables.get(id)?.due(pause) is some(due) and due <= now {
     @change_table(edit tx, id, card_table => card_table.play_for_seat(now))
   }
+}
+
+pub fn Lobby.close_if_due(edit self, id: Int) {
+  if @still.get(id) is some(closes) and closes <= Clock.monotonic() { @close(id) }
 }
 
 fn Lobby.table_of(self, name: Str) -> Int? { @seating.get(guests.key(name)) }
@@ -202,7 +213,7 @@ fn Lobby.unseat(edit self, name: Str) {
   @codes.revoke(name)
 }
 
-// Every change to a table goes through here, which delivers its mail and closes it once it's empty.
+// Every change to a table goes through here, which delivers its mail and sees to who is left.
 fn Lobby.change_table<E>(edit self, edit tx: Tx, id: Int, change: fn(edit CardTable) fails E)
     fails E {
   // Each message goes to the guest that it's addressed to.
@@ -244,12 +255,23 @@ fn Lobby.change_table<E>(edit self, edit tx: Tx, id: Int, change: fn(edit CardTa
     for name in were_away { @unseat(name) }
   }
 
-  if @tables.at(id).seats.people().is_empty() { @close(id) }
+  @keep_or_close(id)
   tx.wake_all(table_changed.derive(id))
+}
+
+fn Lobby.keep_or_close(edit self, id: Int) {
+  if not @tables.at(id).seats.people().is_empty() { return @still.remove(id) }
+  if @tables.at(id).seats.away().is_empty() or @still.size() >= max_games_still {
+    return @close(id)
+  }
+
+  // Only a return can change the table from now on, so nothing puts this time off.
+  @still.put(id, Clock.monotonic() + max_time_still)
 }
 
 fn Lobby.close(edit self, id: Int) {
   for name in @tables.at(id).seats.away() { @unseat(name) }
   @tables.remove(id)
   @unwatched.remove(id)
+  @still.remove(id)
 }

@@ -73,7 +73,10 @@ fn take_step(step: Step) {
     :let_time_pass(count) => for _ in 0..count {
       _ = tasks.sleep(90s)
       shared_state.change(Shared, (lobby, tx) => {
-        for id in lobby.tables.keys() { lobby.play_if_due(edit tx, id, 1s) }
+        for id in lobby.tables.keys() {
+          lobby.play_if_due(edit tx, id, 1s)
+          lobby.close_if_due(id)
+        }
       })
     }
   }
@@ -83,7 +86,11 @@ fn Lobby.is_consistent(self) -> Bool {
   var seated = 0, playing = List<Text>()
   for id in @tables.keys() {
     (people, away) = (@tables.at(id).seats.people(), @tables.at(id).seats.away())
-    if people.is_empty() or (people + away).any(name => @table_of(name) != id) { return false }
+    if @still.has(id) != people.is_empty() { return false }
+    if (people + away).is_empty() or (people + away).any(name => @table_of(name) != id) {
+      return false
+    }
+
     if people.any(name => not @guests.has(name)) or away.any(name => @guests.has(name)) {
       return false
     }
@@ -109,10 +116,11 @@ test "whatever guests do, each sits where the lobby thinks, and nothing outlasts
   }
 
   for guest in Guest.all { hang_up(guest.name) }
+  take_step(:let_time_pass(7))  // That's over 10 minutes.
   shared_state.read(Shared, lobby => {
     // This names every field, so a new one has to be accounted for here.
-    Lobby { guests: _, tables, seating, unwatched, codes: issued, next_table: _ } = lobby
-    expect tables.is_empty() and seating.is_empty() and unwatched.is_empty()
+    Lobby { guests: _, tables, seating, unwatched, still, codes: issued, next_table: _ } = lobby
+    expect tables.is_empty() and seating.is_empty() and unwatched.is_empty() and still.is_empty()
     expect codes.are_held_by(issued, [])
   })
 }

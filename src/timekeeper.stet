@@ -1,4 +1,5 @@
-// Runs a task for each table, which makes the plays that fall due there.
+// Runs a task for each table, which makes the plays that fall due there, and closes it if it has
+// stood still for too long.
 import shared_state
 import tasks
 import ./lobby { Shared, table_changed, table_opened }
@@ -6,7 +7,7 @@ import ./lobby { Shared, table_changed, table_opened }
 // `pause` is how long a computer waits before it plays.
 pub fn run(pause: Duration) {
   tasks.workers(
-    max_tasks: tasks.unlimited,  // There are never more tables than connections.
+    max_tasks: tasks.unlimited,  // The limits on connections and still games bound the tables.
     () => table_opened.wait_for_item(
       () => shared_state.change(Shared, (lobby, _) => lobby.next_unwatched())
     ),
@@ -27,6 +28,9 @@ fn watch(id: Int, pause: Duration) {
       timeout,
       () => shared_state.read(Shared, lobby => lobby.alarm(id, pause)) != alarm,
     )
-    shared_state.change(Shared, (lobby, tx) => lobby.play_if_due(edit tx, id, pause))
+    shared_state.change(Shared, (lobby, tx) => {
+      lobby.play_if_due(edit tx, id, pause)
+      lobby.close_if_due(id)
+    })
   }
 }

@@ -1,5 +1,6 @@
 // Tries the built server on real sockets: 300 people play whole games at once, at tables of five.
-// Then it's shut down while a guest is sending an endless line.
+// Then as many games as it allows are left standing still, and it's shut down while a guest is
+// sending an endless line.
 // PROGRAM has the server's path, and PORT has a free port.
 import exec
 import net
@@ -23,6 +24,8 @@ fn main() {
     if results.any(result => result != results[0]) { panic("a table disagrees on who won") }
   })
 
+  check_limit_on_still_games(port)
+
   socket = net.connect("127.0.0.1", port)
   var connection = listener.wrap_outgoing(socket.id(), 60s)
   connection.send("Mal\n")
@@ -35,6 +38,32 @@ fn main() {
       if exec.stop(server, :term, 3s) is not :exited(0) { panic("the server didn't stop promptly") }
     },
   )
+}
+
+fn check_limit_on_still_games(port: net.Port) {
+  codes = List.filled_by(10_001, number => {
+    opening = call(port, "solo{number}\nstart\n")
+    Text((opening.cut_text("type: back ").1 else panic("no code was sent")).cut('\n').0)
+  })
+
+  if can_return(port, codes[10_000]) { panic("too many games stand still") }
+  if not can_return(port, codes[0]) or not can_return(port, codes[9_999]) {
+    panic("a seat wasn't held")
+  }
+}
+
+fn can_return(port: net.Port, code: Str) -> Bool {
+  call(port, "back {code}\n").contains("Welcome back")
+}
+
+// Sends these lines and hangs up. Returns all that the server sent, once it has hung up too.
+fn call(port: net.Port, lines: Str) -> Text {
+  socket = net.connect("127.0.0.1", port)
+  _ = Net.write(socket, lines)
+  Net.shutdown(socket)
+  var received = List<u8>()
+  while Net.read(socket, edit received, 4096) is :ok(_) {}
+  received.utf8_lossy()
 }
 
 // Returns once the server has hung up.
