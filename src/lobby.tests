@@ -375,3 +375,117 @@ test "whoever misses and whenever, just their cards of the next 3 seconds are to
     check_card_from(sender.name, misses.get(sender.name), edit rng)
   }
 }
+
+const trio: List<Text> = ["ann", "bob", "cat"]
+
+// A plain model of going and coming back, for those three at table 1, whose computers pause for 1s.
+type Absences {
+  turn_began: MonotonicTime,
+  last_drop: MonotonicTime,
+  away: Set<Text> = Set(),
+  missed: Set<Text> = Set(),
+  last_returns: Map<Text, MonotonicTime> = Map(),
+}
+
+// What this player's look would show, apart from who is away.
+fn position(name: Str) -> Text {
+  look = shared_state.read(Shared, lobby => lobby.tables.at(1).look(name))
+  look.lines().filter(line => not line.starts_with("Away: ")).join("\n")
+}
+
+fn has_turn(name: Str) -> Bool { position(name).contains("Your turn.") }
+
+fn Absences.connected(self) -> List<Text> { trio.filter(name => not @away.has(name)) }
+
+fn Absences.alarm(self) -> Alarm {
+  if @connected().is_empty() { return :at(@last_drop + 10m) }
+  [player] = @connected().filter(name => has_turn(name)) else return :at(@turn_began + 1s)
+  if @connected().size == 1 { return :off }
+  :at(@turn_began + if @missed.has(player) { 15s } else { 90s })
+}
+
+fn Absences.check_drop(edit self, name: Str) {
+  if not @away.add(name) { return }
+  hang_up(name)
+  @last_drop = Clock.monotonic()
+  for other in @connected() {
+    expect take_text(other) == "{name} is cut off. A computer plays for them until they're back.\n"
+  }
+}
+
+fn Absences.check_return(edit self, name: Str) {
+  now = Clock.monotonic()
+  is_too_soon = @last_returns.get(name) is some(latest) and now - latest < 5s
+  expect connect(name) == not is_too_soon
+  if is_too_soon { return }
+
+  @last_returns[name] = now
+  if @connected().all(other => has_turn(other)) { @turn_began = now }
+  if @away.has(name) {
+    for other in @connected() { expect take_text(other) == "{name} is back.\n" }
+    @away.swap_remove(name)
+  }
+
+  listed = trio.filter(other => @away.has(other)).join(", ")
+  heading = if listed == "" { "" } else { "Away: {listed}.\n" }
+  expect take_text(name) == "Welcome back, {name}.\n{heading}{position(name)}\n"
+}
+
+// Returns whether a card was played.
+fn Absences.check_step(edit self, edit rng: random.Rng) -> Bool {
+  is_due = @alarm() is :at(due) and due <= Clock.monotonic()
+  player = @connected().filter(name => has_turn(name))
+  shared_state.change(Shared, (lobby, tx) => lobby.play_if_due(edit tx, 1, 1s))
+  if is_due {
+    @missed.extend(player)
+    return true
+  }
+
+  guest = Guest.all[rng.below(3)]
+  match rng.below(6) {
+    0 if player.has(guest.name) => {
+      offers =
+        position(guest.name).lines().filter_map(line => cards.parse(try line.words().first()))
+      why = refusal(guest.name, :play(offers[0]))
+      if @missed.has(guest.name) and why.starts_with("Too late.") { return false }
+      expect why == ""
+      @missed.swap_remove(guest.name)
+      return true
+    }
+    1 | 2 => @check_drop(guest.name)
+    else => @check_return(guest.name)
+  }
+
+  false
+}
+
+test "whoever goes and comes back, and whenever, the clock and the messages match a plain model" (
+  seed: u32,
+) with Shared = new() {
+  for name in trio { arrive(name) }
+  attempt(:ann, :open(4))
+  for guest in [Guest.bob, :cat] { attempt(guest, :join("ann")) }
+  attempt(:ann, :start)
+  for name in trio { _ = take_text(name) }
+
+  var rng = random.new(seed)
+  var model = Absences { turn_began: Clock.monotonic(), last_drop: Clock.monotonic() }
+  for _ in 0..100 {
+    _ = tasks.sleep(
+      rng.choice([0s, 1ms, 999ms, 4999ms, 5s, 15s, 75s, 599s]) else panic("there are pauses")
+    )
+    shared_state.change(Shared, (lobby, _) => lobby.close_if_due(1))
+    if model.away.size == 3 and Clock.monotonic() - model.last_drop >= 10m {
+      for name in trio { arrive(name) }
+      return
+    }
+
+    before = trio.map(name => position(name))
+    was_played = model.check_step(edit rng)
+    expect (trio.map(name => position(name)) != before) == was_played
+    for name in model.connected() { expect (take_text(name) != "") == was_played }
+    if was_played { model.turn_began = Clock.monotonic() }
+    expect shared_state.read(Shared, lobby => lobby.alarm(1, 1s)) == model.alarm()
+    expect shared_state.read(Shared, lobby => lobby.is_consistent())
+  }
+}

@@ -1080,3 +1080,28 @@ test "a shutdown doesn't wait for a game that stands still, and no code outlives
     expect send("caller", "back {code}") == greeting + no_seat
   })
 }
+
+test "players who keep going and coming back can't flood another, or shorten their turn"
+    with scenarios {
+  with_server(() => {
+    others: List<Str> = ["Bob", "Cat", "Dan", "Mal"]
+    start_game(5, ["Ann", "Bob", "Cat", "Dan", "Mal"])
+    began = checkpoint()
+    _ = receive("Ann")
+    _ = tasks.map(others, name => {
+      code = code_in(receive(name))
+      while checkpoint().at - began.at < 89_000 {
+        close(name)
+        _ = send(name, "back {code}")
+      }
+    })
+
+    text = receive("Ann")
+    for name in others {
+      expect text.count("{name} is back.\n") == 18 and text.count(cut_off(name)) == 19
+    }
+
+    expect text.lines().size == 4 * (18 + 19)
+    expect send("Ann", "look").ends_with("Your turn. Lead any card.\n")
+  })
+}
