@@ -200,6 +200,15 @@ proof fn same_one_by_one(a: [Message], b: [Message], viewer: Str) {
   if a.size > 0 and a.size == b.size { same_one_by_one(a[..a.size - 1], b[..b.size - 1], viewer) }
 }
 
+proof fn codes_hide(a: [Pass], b: [Pass], viewer: Str) {
+  about inbox(mail.own_codes(a), viewer), inbox(mail.own_codes(b), viewer)
+  claim if same_code(a, b, viewer) and mail.own_codes(a) returns x and mail.own_codes(b) returns y {
+    inbox(x, viewer) == inbox(y, viewer)
+  }
+
+  if mail.own_codes(a) returns x and mail.own_codes(b) returns y { same_one_by_one(x, y, viewer) }
+}
+
 proof fn hands_hide(seats: Seats, a: Game, b: Game, viewer: Str) {
   about inbox(mail.hands(seats, a), viewer), inbox(mail.hands(seats, b), viewer)
   claim if a.shows_same(b)
