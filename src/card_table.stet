@@ -131,6 +131,11 @@ pub fn CardTable.cut_off(edit self, name: Str) {
   claim sets_away(old @seats, (old @seats).seat_of(name), true, @seats)
   claim @game == old @game and @turn_began == old @turn_began
 
+  // Nobody else's turn gets shorter.
+  claim if (old self).is_turn_of_other(name) {
+    every pause: Duration { @due(pause) is none or @due(pause) == (old self).due(pause) }
+  }
+
   seat = @seats.seat_of(name)
   @seats.monarchs[seat].is_away = true
   @announce("{name} is cut off. A computer plays for them until they're back.")
@@ -145,10 +150,25 @@ pub fn CardTable.come_back(edit self, name: Str, now: MonotonicTime) {
   // It restarts the clock, unless a connected person was already waiting for another seat.
   claim @turn_began == if (old self).is_anyone_waiting() { old @turn_began } else { now }
 
+  // Nobody else's turn gets shorter or longer. One that had no limit now has all of its time left.
+  claim if (old self).is_turn_of_other(name) and @game is some(game) {
+    limit = if @seats.monarchs[game.board.turn()].miss is none { 90s } else { 15s }
+    every pause: Duration {
+      @due(pause) == (old self).due(pause)
+        or ((old self).due(pause) is none and @due(pause) == now + limit)
+    }
+  }
+
   if not @is_anyone_waiting() { @turn_began = now }
   seat = @seats.seat_of(name)
   if @seats.monarchs[seat].is_away { @announce("{name} is back.") }
   @seats.monarchs[seat].is_away = false
+}
+
+spec fn CardTable.is_turn_of_other(self, name: Str) -> Bool {
+  @game is some(game)
+    and @seats.monarchs[game.board.turn()].is_connected()
+    and @seats.monarchs[game.board.turn()].name != name
 }
 
 spec fn sets_away(before: Seats, seat: Int, is_away: Bool, after: Seats) -> Bool {

@@ -42,6 +42,11 @@ fn Lobby.visit_tables(edit self, edit visitor: Visitor) {
 pub fn new() -> SharedState<Lobby> { shared_state.new(Lobby {}, Lobby.visit_tables) }
 
 pub fn Lobby.arrive(edit self, edit tx: Tx, name: Name) -> Session fails Refused {
+  // A name alone never gets a caller a seat, or another guest's place.
+  claim before Guests.add(_, _, added) {
+    Guests.has(name: added) returned false and Lobby.table_of(name: added) returned none
+  }
+
   if @guests.has(name) { fail Refused { why: "That name is taken. Try another." } }
   if @table_of(name) is not none {
     fail Refused { why: "That name is away from a game. Type back and your code, or try another." }
@@ -58,6 +63,7 @@ pub fn Lobby.come_back(edit self, edit tx: Tx, code: Str) -> Session fails Refus
     last Codes.redeem(code: code) returned owner and name == owner
   }
 
+  claim before CardTable.come_back(_, name, _) { Guests.add(name: name) returned _ }
   claim before CardTable.look(_, viewer) { Guests.add(name: viewer) returned _ }
   claim before Guests.tell(_, _, to, _) {
     Guests.add(name: to) returned _ or not CardTable.look called
@@ -73,6 +79,9 @@ pub fn Lobby.come_back(edit self, edit tx: Tx, code: Str) -> Session fails Refus
 }
 
 pub fn Lobby.depart(edit self, edit tx: Tx, session: Session) {
+  // The end of a connection changes no table once another has taken over from it.
+  claim before Lobby.change_table { Guests.is_current(session: session) returned true }
+
   if @guests.is_current(session) and @table_of(session.name) is some(id) {
     if @tables.at(id).is_playing() {
       @change_table(edit tx, id, card_table => card_table.cut_off(session.name))

@@ -5,6 +5,7 @@ import tasks
 import server/listener
 import ./card_table { CardTable }
 import ./game
+import ./guests
 import ./lobby { Lobby, Shared }
 import ./mail
 import ./talk
@@ -27,6 +28,10 @@ claim never uses game.Game.refusal except [CardTable.play, CardTable.play_for_se
 // A guest looks and plays only through the functions that are proved to use their own name.
 claim never uses CardTable.look except [Lobby.run, Lobby.come_back]
 claim never uses CardTable.play except [Lobby.run]
+
+// A connection gets a name only through the functions that are proved to ask for a seat's code.
+claim never uses guests.Guests.add except [Lobby.arrive, Lobby.come_back]
+claim never uses CardTable.come_back except [Lobby.come_back]
 
 // The server plays a card only through the function that's proved to wait until it's due.
 claim never uses CardTable.play_for_seat except [Lobby.play_if_due]
