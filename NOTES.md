@@ -6,6 +6,8 @@
   person drops. The ticket gives no such limit, so there's none.
 - Should a live code be refused as a name? Typed without `back`, it's a valid name, which others see
   if its owner then sits at a table. The ticket doesn't change what a name is, so it's accepted.
+- Is the last known limit below still acceptable? After such a panic nothing times that table, so if
+  its players are then cut off, their names stay held until they come back and leave.
 
 ## What must always hold
 1. The trick goes to the card closest around the compass to the final wind, and a tie goes to the

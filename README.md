@@ -23,6 +23,16 @@ If other people are waiting and your time runs out, a computer picks your card. 
 any card that you send is refused, so that one meant for that turn isn't played to the next trick. The
 3 seconds carry into the next round, and end with the game.
 
+## If you're cut off
+As a game starts, you're privately given a code. If your connection drops, connect again and type
+`back` and the code in place of your name. That works even if the server hasn't noticed the drop, and at
+most once in 5 seconds. Meanwhile a computer plays your cards, and your name stays yours. The code lasts
+until the game ends, or until you type `leave` or `quit`, which give up your seat for good.
+
+If nobody at the table is connected, the game stands still. After 10 unbroken minutes of that, the
+table closes and its names are free. At most 10,000 games stand still at once, and a table that would
+exceed that closes at once. A shutdown waits for none of them, and no code outlives it.
+
 ## The game
 - **Cards.** Each of the 48 has one of 16 compass points and one of three gusts, as in `NNE2`. The
   gusts are the suits: 1 is a puff, 2 a breeze and 3 a gale. You're dealt nine, and must follow suit
@@ -59,22 +69,33 @@ These hold for every call that returns. That the code never panics is only teste
 **Hidden hands**
 - The card that the table plays for a computer, or for someone who's out of time, is legal. It's the
   same whatever the others hold, given the same face-up play and the same hand of its own.
-- What a table tells you doesn't depend on anyone else's hand. If you're dealt the same hands, the
-  same people come and go and the same cards are played at the same times, then every message, refusal
-  and `look` is the same, byte for byte (src/privacy.stet). This says nothing of how long a reply
-  takes, and a computer does think slightly longer when it has more cards to choose from.
+- What a table tells you doesn't depend on anyone else's hand or code. If you're given the same hands
+  and code, the same people come and go and the same cards are played at the same times, then every
+  message, refusal and `look` is the same, byte for byte (src/privacy.stet). This says nothing of how
+  long a reply takes, and a computer does think slightly longer when it has more cards to choose from.
 - The lobby looks and plays under the name that it's given, and passes a table's message only to the
   guest that it's addressed to. The proofs stop there. That a connection goes by its own name and is
   sent only that name's messages is only tested, as are the lobby's own replies.
 
 **Time**
-- If others are waiting for a person, the turn falls due after 90 seconds, or 15 after a miss. Only a
-  card or a new game restarts that clock, and the server plays no card before it's due. That it does
-  play one then, and gives the next turn its full time, is only tested.
+- If one connected person is waiting for another, the turn falls due after 90 seconds, or 15 after a
+  miss. Only a card, a new game or a return restarts that clock, and the server plays no card before
+  it's due. That it does play one then, and gives the next turn its full time, is only tested.
 - A miss is noted with the card that was played and the clock's time. That person's next accepted card
   clears it, and nobody else's card does. That a new game clears it too is only tested.
 - A computer takes the seat of someone who leaves a game, and the game is otherwise as it was. Nobody
   can join a game that's under way, or start another over it.
+
+**Going and coming back**
+- Being cut off or coming back changes no hand, chain, score or miss, and nobody else's seat.
+- A card falls due for someone who's away after a computer's pause, and neither counts as a miss nor
+  clears one. None falls due while nobody is connected. Between games, nobody at a table is away.
+- A return restarts the clock, unless a connected person was already waiting for another seat. While
+  it's your turn and you're connected, nobody's going or coming back moves your deadline. A drop may
+  lift it, and a return that then sets one gives you your full time.
+- A name alone is refused if the lobby finds it connected or seated. A code gets its caller only the
+  seat and the `look` of the person found for it. Once a connection is found to have been replaced,
+  none of its commands is run, and its end changes no table. Those lookups are only tested.
 
 **Messages**
 - Only news of a change of seats between games can be left out or replaced, as it is when there's too
@@ -99,6 +120,11 @@ These hold for every call that returns. That the code never panics is only teste
 - That a guest who repeats commands can't flood another guest, or leave work piling up in the lobby.
 - That the server keeps a game moving when someone leaves, goes silent or stops reading, and races for
   a name, a seat or the last moment of a turn.
+- That codes are random, when they expire, the 5 seconds between returns, and that a replaced connection
+  is sent nothing after its goodbye. Drawn drops and returns are checked against a plain model of the
+  clock and the messages.
+- The limits on games that stand still, and that a shutdown doesn't wait for 10,000 of them.
 - That a computer beats random play, and that the built server runs 100 games at once.
 
-Games are kept only in memory, and the connection isn't encrypted.
+Games are kept only in memory, and the connection isn't encrypted, so anyone who can read your
+traffic can read your code.
