@@ -299,12 +299,11 @@ proof fn plays_hide_hands(
 
   claim look_alike(next_a, next_b, viewer)
 
-  unfold is_play(a, card, next_a)
-  unfold is_play(b, card, next_b)
   if a.game is some(x)
       and b.game is some(y)
       and x.after(card) returns played_a
       and y.after(card) returns played_b {
+    // The same card leaves both the face-up play and the viewer's hand alike.
     prove played_a.shows_same(played_b)
     prove same_hand(a.seats, played_a, played_b, viewer)
     report_hides(a.seats, x.board, card, played_a, played_b)
