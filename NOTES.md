@@ -1,13 +1,13 @@
 # Notes
 
 ## Open questions about the spec
-- Should one address be limited in how many games it leaves standing still? A stranger who starts and
-  drops 10,000 games uses up the room for 10 minutes, and then anyone else's game closes when its last
-  person drops. The ticket gives no such limit, so there's none.
-- Should a live code be refused as a name? Typed without `back`, it's a valid name, which others see
-  if its owner then sits at a table. The ticket doesn't change what a name is, so it's accepted.
-- Is the last known limit below still acceptable? After such a panic nothing times that table, so if
-  its players are then cut off, their names stay held until they come back and leave.
+- Should there be a limit on how fast one may talk? The ticket gives none, and says that everyone gets
+  each line. But a flood would then get a slow reader cut off, against rules 7 and 9, so talk is left
+  out for someone who is far behind with it. A flood can still scroll a prompt off the screen.
+- May I say my own code? The ticket allows any plain text, but rule 10 says that nobody else is ever
+  sent it, so that's refused.
+- Should `back` and a code, with no space between, be refused as a name? That's 16 characters, and isn't
+  a code typed alone, so it's still a name that others could see.
 
 ## What must always hold
 1. The trick goes to the card closest around the compass to the final wind, and a tie goes to the
@@ -26,16 +26,31 @@
     connection at most acts for my seat.
 11. I come back to my own hand, chain and score, changed only by the play of the game meanwhile.
 12. Nobody can hold up my game, shorten my turn or get me cut off by going and coming back.
+13. What I say reaches only my own table, as one line under my own name.
+14. Talking plays no card, and changes no hand, score, miss or turn's clock.
 
 ## Other rules
 - The spec leaves open the suits, off-suit winners, swings, tangles and scores. The owner has settled
   them as README.md gives them.
 - A name is 1 to 16 ASCII letters or digits, and is held while its owner is connected or away from a
-  game. Case doesn't tell names apart. `back` is one, and `quit` isn't. There are no accounts.
+  game. Case doesn't tell names apart. `back` and `say` are names, and `quit` isn't. There are no
+  accounts.
+- A code that still works, typed alone and in any case in place of a name, gets `To get your seat back,
+  type back and then that code.` That changes nothing, and isn't a return.
 - Anyone may join a table that has a free seat and no game under way. `tables` lists the oldest 20.
 - Before a game, a guest is told of up to 20 comings and goings at once, and then of one every 5
-  seconds. If there are more, they're told to type `look`. Nobody is refused a seat for this, and no
-  other message is ever left out or replaced.
+  seconds. If there are more, they're told to type `look`. Nobody is refused a seat for this. Apart
+  from this and talk, no message is ever left out or replaced.
+- `say TEXT` sends `Ann says: TEXT`, and nothing else, to everyone connected at the table. It's never
+  replayed. TEXT is all that follows the word, less the spaces at its ends, and bytes that aren't UTF-8
+  become U+FFFD.
+- Only the speaker is told of a refused `say`. The first of these that applies is the reason: they're at
+  no table, there's no TEXT (`Say what?`), it has a character in U+0000 to U+001F or U+007F to U+009F,
+  even a tab at either end (`Say that in plain text.`), or it has their own working code, in any case
+  (`Keep your code to yourself.`).
+- Others' talk is left out for a guest while 32 KB of it has yet to reach their machine, or 32 KB of
+  anything is waiting in their outbox. For each gap they're told `You're too far behind to hear all
+  that's said.` The speaker and the others still get the line.
 - The host is whoever has sat there longest, and only the host starts a game, even at a full table.
 - People play in the order in which they sat down, and then the computers. The host leads the first
   round, and the next seat leads each later one.
@@ -75,5 +90,7 @@ These are known limits, which the owner has accepted:
 - A computer's thinking time isn't hidden, and is a weak hint of how many legal cards it holds.
 - A host can't keep anyone out of a free seat, and a silent host isn't replaced. They can keep a table
   from starting until they're disconnected, and the others can only open another.
+- One address may leave any number of games standing still, and so use up the room for them.
 - If a bug panics while the server plays a card, that's logged, and the game stands still with nothing
-  said to its players until they leave. Other tables carry on. No input is known to do that.
+  said to its players until they leave. If they're then cut off, their names stay held until they come
+  back and leave. Other tables carry on. No input is known to do that.
