@@ -31,7 +31,8 @@ until the game ends, or until you type `leave` or `quit`, which give up your sea
 
 If nobody at the table is connected, the game stands still. After 10 unbroken minutes of that, the
 table closes and its names are free. At most 10,000 games stand still at once, and a table that would
-exceed that closes at once. A shutdown waits for none of them, and no code outlives it.
+exceed that closes at once. One caller can use up all of that room, since an address may leave any
+number of games standing still. A shutdown waits for none of them, and no code outlives it.
 
 ## The game
 - **Cards.** Each of the 48 has one of 16 compass points and one of three gusts, as in `NNE2`. The

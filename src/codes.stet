@@ -33,6 +33,9 @@ pub fn Codes.issue(edit self, name: Str) -> Pass {
   Pass { name, code }
 }
 
+// Case doesn't matter.
+pub fn Codes.has(self, code: Str) -> Bool { @owners.has(code.upper_ascii()) }
+
 // Notes a return by this code, and says whose it is.
 pub fn Codes.redeem(edit self, code: Str, now: MonotonicTime) -> Text fails Refused {
   edit owner = @owners.get_to_edit(code) else fail Refused { why: "No seat is held for that code." }

@@ -47,6 +47,13 @@ pub fn Lobby.arrive(edit self, edit tx: Tx, name: Name) -> Session fails Refused
     Guests.has(name: added) returned false and Lobby.table_of(name: added) returned none
   }
 
+  // A code that works doesn't become a name, which others would see.
+  claim before Guests.add(_, _, added) { Codes.has(code: added) returned false }
+
+  if @codes.has(name) {
+    fail Refused { why: "To get your seat back, type back and then that code." }
+  }
+
   if @guests.has(name) { fail Refused { why: "That name is taken. Try another." } }
   if @table_of(name) is not none {
     fail Refused { why: "That name is away from a game. Type back and your code, or try another." }

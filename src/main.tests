@@ -1105,3 +1105,27 @@ test "players who keep going and coming back can't flood another, or shorten the
     expect send("Ann", "look").ends_with("Your turn. Lead any card.\n")
   })
 }
+
+const type_back = "To get your seat back, type back and then that code.\n"
+
+test "a code in place of a name gets a hint, and doesn't count as a return" with scenarios {
+  with_server(() => {
+    start_game(3, ["Ann", "Bob"])
+    code = code_in(receive("Ann"))
+    close("Ann")
+    _ = read_until("Bob", "Your turn.")
+    expect send("Ann", code.lower_ascii()) == greeting + type_back
+    expect receive("Bob") == ""
+    expect send("Ann", "back {code}").starts_with("Welcome back, Ann.\n")
+  })
+}
+
+test "a code isn't a name while it works, even if its owner is connected" with scenarios {
+  with_server(() => {
+    start_game(3, ["Ann", "Bob"])
+    code = code_in(receive("Ann"))
+    expect send("caller", " {code} \r") == greeting + type_back
+    expect send("Ann", "leave") == "You leave the table.\n"
+    expect send("caller", code).starts_with("Welcome to the cloud, {code}.")
+  })
+}
