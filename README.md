@@ -23,6 +23,15 @@ If other people are waiting and your time runs out, a computer picks your card. 
 any card that you send is refused, so that one meant for that turn isn't played to the next trick. The
 3 seconds carry into the next round, and end with the game.
 
+## Talking
+At a table, during a game or between games, type `say` and a line of plain text in any language:
+
+    say Wait for Cat!
+    Ann says: Wait for Cat!
+
+Everyone who is connected at your table gets that line, and so do you. Someone who is away, or who sits
+down later, isn't told what they missed. Talking doesn't stop the clock.
+
 ## If you're cut off
 As a game starts, you're privately given a code. If your connection drops, connect again and type
 `back` and the code in place of your name. That works even if the server hasn't noticed the drop, and at

@@ -1,4 +1,4 @@
-// What a guest can type. Case and extra spaces don't matter.
+// What a guest can type. Case and extra spaces don't matter, except within what they say.
 import ./board { SeatCount }
 import ./cards { Card }
 
@@ -13,6 +13,7 @@ pub type Command =
   | join(name: Text)
   | start
   | play(Card)
+  | say(text: Text)
   | leave
   | back(code: Text)
   | quit
@@ -27,6 +28,7 @@ pub fn parse(line: Str) -> Command? {
     ["open", seats] => :open(try SeatCount.of(try seats.parse_digits(10)))
     ["join", name] => :join(name)
     ["start"] => :start
+    ["say", ..] => :say(line.trim_start()["say".size..].trim_chars(" "))
     ["leave"] => :leave
     ["back", code] => :back(code.upper_ascii())
     ["quit"] => :quit
@@ -43,6 +45,7 @@ pub const help = """
     join NAME    sit down at NAME's table
     CARD         play a card, such as NNE2
     look         show the wind, the trick, the scores and your hand
+    say TEXT     talk to everyone at your table
     leave        leave your table
     back CODE    in place of your name, get your seat back if you were cut off
     rules        explain the game
@@ -54,6 +57,9 @@ expect parse(" Back  ab2C ") == :back("AB2C")
 expect parse("back") is none
 expect parse("sw3") == :play(Card { point: :sw, gust: :gale })
 expect parse("play SW3") == parse("sw3")
+expect parse("\t SaY  Say  it ") == :say("Say  it")
+expect parse("say") == :say("")
+expect parse("sayhi") is none
 expect parse("open") == :open(4)
 expect parse("open 5") == :open(5)
 

@@ -143,6 +143,7 @@ pub fn Lobby.run(edit self, edit tx: Tx, session: Session, order: Command) fails
       @own_table(name),
       card_table => card_table.play(name, card, Clock.monotonic()),
     )
+    :say(text) => @say(edit tx, name, text)
     :leave => {
       @leave(edit tx, name, @own_table(name))
       @guests.tell(edit tx, name, "You leave the table.")
@@ -216,6 +217,17 @@ fn Lobby.join(edit self, edit tx: Tx, name: Str, id: Int) fails Refused {
   if @table_of(name) is not none { fail Refused { why: "You're already at a table." } }
   @seating.put(guests.key(name), id)
   @change_table(edit tx, id, card_table => card_table.join(name))
+}
+
+fn Lobby.say(edit self, edit tx: Tx, name: Str, text: Str) fails Refused {
+  id = @own_table(name)
+  if text.is_empty() { fail Refused { why: "Say what?" } }
+
+  // A control character could start a line that passes for the server's, or redraw a terminal.
+  if text.has_controls() { fail Refused { why: "Say that in plain text." } }
+
+  line = "{name} says: {text}"
+  for person in @tables.at(id).seats.people() { @guests.tell(edit tx, person, line) }
 }
 
 fn Lobby.leave(edit self, edit tx: Tx, name: Str, id: Int) {
