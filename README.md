@@ -30,7 +30,8 @@ At a table, during a game or between games, type `say` and a line of plain text 
     Ann says: Wait for Cat!
 
 Everyone who is connected at your table gets that line, and so do you. Someone who is away, or who sits
-down later, isn't told what they missed. Talking doesn't stop the clock.
+down later, isn't told what they missed. Talking doesn't stop the clock. A line with your own code in it
+is refused, since anyone who read it could take your seat.
 
 ## If you're cut off
 As a game starts, you're privately given a code. If your connection drops, connect again and type

@@ -36,6 +36,11 @@ pub fn Codes.issue(edit self, name: Str) -> Pass {
 // Case doesn't matter.
 pub fn Codes.has(self, code: Str) -> Bool { @owners.has(code.upper_ascii()) }
 
+// Whether this person's code is part of `text`, in any case.
+pub fn Codes.is_given_away(self, name: Str, text: Str) -> Bool {
+  @by_name.get(name) is some(code) and text.upper_ascii().contains(code)
+}
+
 // Notes a return by this code, and says whose it is.
 pub fn Codes.redeem(edit self, code: Str, now: MonotonicTime) -> Text fails Refused {
   edit owner = @owners.get_to_edit(code) else fail Refused { why: "No seat is held for that code." }

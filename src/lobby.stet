@@ -225,6 +225,7 @@ fn Lobby.say(edit self, edit tx: Tx, name: Str, text: Str) fails Refused {
 
   // A control character could start a line that passes for the server's, or redraw a terminal.
   if text.has_controls() { fail Refused { why: "Say that in plain text." } }
+  if @codes.is_given_away(name, text) { fail Refused { why: "Keep your code to yourself." } }
 
   line = "{name} says: {text}"
   for person in @tables.at(id).seats.people() { @guests.tell(edit tx, person, line) }

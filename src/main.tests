@@ -1291,3 +1291,18 @@ test "when several talk at once, they all hear every line, in one order" with sc
     }
   })
 }
+
+test "nobody is sent a code that its owner says, while it works" with scenarios {
+  with_server(() => {
+    gather()
+    _ = send("Ann", "start")
+    code = code_in(receive("Bob"))
+    for text in [code, "back {code.lower_ascii()}", "is it{code}?"] {
+      expect send("Bob", "say {text}") == "Keep your code to yourself.\n"
+    }
+
+    expect receive("Ann") == ""
+    _ = send("Bob", "leave\nopen")
+    expect send("Bob", "say {code}") == "Bob says: {code}\n"
+  })
+}
