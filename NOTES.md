@@ -3,7 +3,8 @@
 ## Open questions about the spec
 - Should there be a limit on how fast one may talk? The ticket gives none, and says that everyone gets
   each line. But a flood would then get a slow reader cut off, against rules 7 and 9, so talk is left
-  out for someone who is far behind with it. A flood can still scroll a prompt off the screen.
+  out for someone who is far behind with it. A flood can still scroll a prompt off the screen, and a
+  slow reader still has to get through what their own machine has taken in before they see their turn.
 - May I say my own code? The ticket allows any plain text, but rule 10 says that nobody else is ever
   sent it, so that's refused.
 - Should `back` and a code, with no space between, be refused as a name? That's 16 characters, and isn't
@@ -48,9 +49,10 @@
   no table, there's no TEXT (`Say what?`), it has a character in U+0000 to U+001F or U+007F to U+009F,
   even a tab at either end (`Say that in plain text.`), or it has their own working code, in any case
   (`Keep your code to yourself.`).
-- Others' talk is left out for a guest while 32 KB of it has yet to reach their machine, or 32 KB of
+- Others' talk is left out for a guest while 16 KB of it has yet to reach their machine, or 16 KB of
   anything is waiting in their outbox. For each gap they're told `You're too far behind to hear all
-  that's said.` The speaker and the others still get the line.
+  that's said.` The speaker and the others still get the line. A line that would start a gap first waits
+  up to 250 ms for that guest to catch up, and so do the speaker's later commands.
 - The host is whoever has sat there longest, and only the host starts a game, even at a full table.
 - People play in the order in which they sat down, and then the computers. The host leads the first
   round, and the next seat leads each later one.

@@ -33,6 +33,9 @@ Everyone who is connected at your table gets that line, and so do you. Someone w
 down later, isn't told what they missed. Talking doesn't stop the clock. A line with your own code in it
 is refused, since anyone who read it could take your seat.
 
+Nobody can get you cut off by talking. If you fall 16 KB behind with what's said, you're told so, and
+miss talk until you catch up. You're still sent all of your game.
+
 ## If you're cut off
 As a game starts, you're privately given a code. If your connection drops, connect again and type
 `back` and the code in place of your name. That works even if the server hasn't noticed the drop, and at

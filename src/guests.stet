@@ -1,5 +1,6 @@
 // The people who are connected, and what each has yet to be sent. Only a guest's own task writes to
 // their socket, so one who reads slowly delays nobody else.
+import net
 import rate_limit { Bucket, BucketLimit }
 import shared_state { Table, Tx, Visitor }
 import tasks
@@ -14,13 +15,26 @@ const news_limit = BucketLimit { n: 1, per: 5s, burst: 20 }
 pub const too_much_news =
   "There's too much coming and going to announce. Type look to see who's here."
 
+// Others can talk at any rate, so a guest misses what would put them further behind than this. It's
+// too little to fill a socket. Their task reads no card while it waits to send, and a slow reader
+// whose socket is full looks like one who has stopped.
+const max_talk_waiting = 16 << 10
+const too_much_talk = "You're too far behind to hear all that's said.\n"
+
 // A name has no spaces or punctuation, so it can't pass for a computer's name or for a message.
 pub type Name = Text where 1 <= it.size <= 16 and it.bytes.all(b => b.is_letter() or b.is_digit())
 
 // If `is_last` is set, the connection ends once the text is sent.
 pub data Outbox { text: Text = "", is_last: Bool = false }
 
-type Guest { outbox: Outbox = Outbox {}, news_allowance: Bucket, was_just_warned: Bool = false }
+type Guest {
+  outbox: Outbox = Outbox {},
+  socket: net.ConnId? = none,  // only to ask how much it has yet to deliver
+  news_allowance: Bucket,
+  was_just_warned: Bool = false,
+  talk_waiting: Int = 0,  // At most this many bytes of others' talk have yet to reach them.
+  is_missing_talk: Bool = false,
+}
 
 // One connection, and the name that it goes by. No id is used twice.
 pub data Session { name: Text, id: Int }
@@ -65,6 +79,12 @@ pub fn Guests.add(edit self, edit tx: Tx, name: Str) -> Session {
   Session { name, id }
 }
 
+pub fn Guests.set_socket(edit self, id: Int, socket: net.ConnId) {
+  @by_session.at_to_edit(id).socket = socket
+}
+
+pub fn Guests.socket(self, name: Str) -> net.ConnId? { @by_session.at(@session_id(name)).socket }
+
 pub fn Guests.remove(edit self, session: Session) {
   @by_session.remove(session.id)
   if @is_current(session) { @current.remove(key(session.name)) }
@@ -101,6 +121,40 @@ pub fn Guests.tell_news(edit self, edit tx: Tx, name: Str, lines: Str) {
   if guest.was_just_warned { return }
   @tell(edit tx, name, too_much_news)
   @by_session.at_to_edit(id).was_just_warned = true
+}
+
+// Queues a line that someone else said, unless the guest is too far behind.
+pub fn Guests.tell_talk(edit self, edit tx: Tx, name: Str, line: Str) {
+  id = @session_id(name)
+  @by_session.at_to_edit(id).hear(line)
+  tx.wake_all(doorbell(id))
+}
+
+// This leaves `was_just_warned` alone, or a word between visits would bring a warning for each.
+fn Guest.hear(edit self, line: Str) {
+  if @outbox.is_last { return }
+  has_room = @has_room_for(line)
+  if not has_room and @is_missing_talk { return }
+
+  @is_missing_talk = not has_room
+  text: Text = if has_room { "{line}\n" } else { too_much_talk }
+  @outbox.text.add(text)
+  @talk_waiting += text.size
+}
+
+fn Guest.has_room_for(self, line: Str) -> Bool {
+  max(@talk_waiting, @outbox.text.size) + line.size < max_talk_waiting
+}
+
+pub fn Guests.would_start_missing(self, name: Str, line: Str) -> Bool {
+  guest = @by_session.at(@session_id(name))
+  not guest.is_missing_talk and not guest.has_room_for(line)
+}
+
+// Notes that all but `in_socket` bytes of what a guest was sent have reached their machine.
+pub fn Guests.note_backlog(edit self, name: Str, in_socket: Int) {
+  edit guest = @by_session.at_to_edit(@session_id(name))
+  guest.talk_waiting = min(guest.talk_waiting, in_socket + guest.outbox.text.size)
 }
 
 // Queues a last line, after which the guest's connection ends.

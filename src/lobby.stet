@@ -156,6 +156,11 @@ pub fn Lobby.run(edit self, edit tx: Tx, session: Session, order: Command) fails
   }
 }
 
+// The others who are connected at this guest's table, if they're at one.
+pub fn Lobby.listeners(self, name: Str) -> List<Text> {
+  @tables.at(@table_of(name) else return []).seats.people().filter(person => person != name)
+}
+
 pub fn Lobby.next_unwatched(edit self) -> Int? { @unwatched.pop_front() }
 
 // When the server next has to play a card at a table, or close it.
@@ -220,15 +225,16 @@ fn Lobby.join(edit self, edit tx: Tx, name: Str, id: Int) fails Refused {
 }
 
 fn Lobby.say(edit self, edit tx: Tx, name: Str, text: Str) fails Refused {
-  id = @own_table(name)
+  _ = @own_table(name)
   if text.is_empty() { fail Refused { why: "Say what?" } }
 
   // A control character could start a line that passes for the server's, or redraw a terminal.
   if text.has_controls() { fail Refused { why: "Say that in plain text." } }
   if @codes.is_given_away(name, text) { fail Refused { why: "Keep your code to yourself." } }
 
-  line = "{name} says: {text}"
-  for person in @tables.at(id).seats.people() { @guests.tell(edit tx, person, line) }
+  line = words.talk(name, text)
+  @guests.tell(edit tx, name, line)
+  for person in @listeners(name) { @guests.tell_talk(edit tx, person, line) }
 }
 
 fn Lobby.leave(edit self, edit tx: Tx, name: Str, id: Int) {

@@ -1306,3 +1306,92 @@ test "nobody is sent a code that its owner says, while it works" with scenarios 
     expect send("Bob", "say {code}") == "Bob says: {code}\n"
   })
 }
+
+const missing_talk = "You're too far behind to hear all that's said.\n"
+
+// The guest says this many of the longest lines at once, and is sent each hundred within 300 ms.
+fn flood(name: Str, count: Int) {
+  for _ in 0..count / 100 {
+    reply = scenarios.write_bytes_until(
+      name,
+      "say {"x".repeat(252)}\n".repeat(100),
+      300ms,
+      so_far => so_far.bytes().utf8_lossy().count("{name} says: x") == 100,
+    )
+    expect reply.bytes().utf8_lossy().count("{name} says: x") == 100
+  }
+}
+
+test "a guest who keeps up hears all of a flood" with scenarios {
+  with_server(() => {
+    gather()
+    (_, heard) = tasks.all(
+      () => {
+        flood("Bob", 1000)
+        _ = send("Bob", "say done")
+      },
+      () => read_until("Ann", "done"),
+    )
+    expect heard == "Bob says: {"x".repeat(252)}\n".repeat(1000) + "Bob says: done\n"
+  })
+}
+
+test "a guest who falls behind for only a moment misses nothing" with scenarios {
+  with_server(() => {
+    gather()
+    flood("Bob", 100)
+    (_, heard) = tasks.all(
+      () => send("Bob", "say {"x".repeat(252)}\n".repeat(200) + "say done"),
+      () => {
+        _ = tasks.sleep(200ms)
+        read_until("Ann", "done")
+      },
+    )
+    expect heard == "Bob says: {"x".repeat(252)}\n".repeat(300) + "Bob says: done\n"
+  })
+}
+
+test "a guest who is behind with a flood misses only talk, and hears again once they catch up"
+    with scenarios {
+  with_known_deal(() => {
+    start_game(3, ["Ann", "Bob", "Cat"])
+    for name in ["Ann", "Bob", "Cat"] { _ = receive(name) }
+    flood("Ann", 1000)
+    _ = send("Ann", "S3")
+    flood("Ann", 1000)
+    wait(70s)  // Bob would be cut off by now if the server were waiting to send.
+
+    (talk, rest) = receive("Bob").cut_text(missing_talk)
+    expect talk == "Ann says: {"x".repeat(252)}\n".repeat(talk.lines().size)
+    game = rest else panic("Bob wasn't told of the gap")
+    expect game.starts_with("Ann plays S3.") and game.ends_with("Your turn. Follow with a gale.\n")
+    _ = send("Ann", "say sorry")
+    expect receive("Bob") == "Ann says: sorry\n"
+    expect send("Bob", "W3").starts_with("Bob plays W3.")
+  })
+}
+
+test "a guest who is behind for reasons of their own still hears what is said" with scenarios {
+  with_server(() => {
+    gather()
+    _ = write_bytes("Ann", "rules\n".repeat(200), 0s)
+    wait(1s)
+    _ = send("Bob", "say ready?")
+    expect receive("Ann").count("\nBob says: ready?\n") == 1
+  })
+}
+
+test "a stranger who talks between comings and goings can't get the host cut off" with scenarios {
+  with_server(() => {
+    arrive(["Ann", "Mal"])
+    _ = send("Ann", "open 3")
+    for _ in 0..20 {
+      _ = send("Mal", "join Ann\nsay x\nleave\n".repeat(200) + "look")
+    }
+
+    _ = receive("Mal")
+    text = receive("Ann")
+    expect text.count("too much coming and going") == 1 and text.count(missing_talk) == 1
+    expect send("Ann", "look").starts_with("At the table: Ann (1 of 3 seats).")
+  })
+}

@@ -8,6 +8,10 @@ import ./command
 import ./guests { Name, Session }
 import ./line_reader { LineReader, max_line_size }
 import ./lobby { Shared }
+import ./words
+
+// This covers the time that a quick reader's machine may take to acknowledge what it has been sent.
+const time_to_catch_up = 250ms
 
 pub const options: listener.Options = listener.Options {
   files_per_connection: 0,
@@ -29,6 +33,11 @@ pub fn handle_connection(edit connection: listener.Connection) {
 
   connection.send("~ Fishing for Weathervanes ~\nWhat is your name, monarch?\n")
   visit = ask_name(edit connection) else return connection.send("Fair winds!\n")
+  shared_state.change(
+    Shared,
+    (lobby, _) => lobby.guests.set_socket(visit.session.id, connection.socket),
+  )
+
   var reader = LineReader()
   loop {
     outbox = shared_state.change(Shared, (lobby, _) => lobby.guests.take_outbox(visit.session.id))
@@ -51,9 +60,36 @@ pub fn handle_connection(edit connection: listener.Connection) {
 fn run_line(session: Session, line: Str) {
   order =
     command.parse(line) else return reply(session, "That isn't a command. Type help for a list.")
+  if order is :say(text) { let_listeners_catch_up(session.name, text) }
   shared_state.change(Shared, (lobby, tx) => lobby.run(edit tx, session, order)) catch refused {
     reply(session, refused.why)
   }
+}
+
+// Without this, a burst of talk would leave even a quick reader behind. Nobody waits for a listener
+// who is already missing talk.
+fn let_listeners_catch_up(speaker: Str, text: Str) {
+  line = words.talk(speaker, text)
+  deadline = Clock.monotonic() + time_to_catch_up
+  var pause = 0s  // Even this lets their tasks send what they have.
+  while tasks.sleep(pause) is :woke {
+    listeners = shared_state.read(Shared, lobby => lobby.listeners(speaker))
+    for name in listeners { measure_backlog(name) }
+    is_anyone_behind = shared_state.read(
+      Shared,
+      lobby => listeners.any(name => lobby.guests.would_start_missing(name, line)),
+    )
+    if not is_anyone_behind or Clock.monotonic() >= deadline { return }
+    pause = 10ms
+  }
+}
+
+// A change can't ask a socket itself.
+fn measure_backlog(name: Str) {
+  socket = shared_state.read(Shared, lobby => lobby.guests.socket(name))
+    else panic("a guest's socket is set before their task waits")
+  in_socket = Net.unacked_bytes(socket)
+  shared_state.change(Shared, (lobby, _) => lobby.guests.note_backlog(name, in_socket))
 }
 
 fn reply(session: Session, line: Str) {

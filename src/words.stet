@@ -20,6 +20,8 @@ const rose = """
 
 pub fn rules() -> Text { "{rules_text}\n{rose}" }
 
+pub fn talk(speaker: Str, text: Str) -> Text { "{speaker} says: {text}" }
+
 // Draws the compass, with the wind in brackets.
 fn rose_with(wind: Point) -> Text {
   marked = rose.lines().map(line => "{line} ".replace(" {wind.label()} ", "[{wind.label()}]"))
