@@ -132,6 +132,22 @@ pub fn Guests.tell_talk(edit self, edit tx: Tx, name: Str, line: Str) {
 
 // This leaves `was_just_warned` alone, or a word between visits would bring a warning for each.
 fn Guest.hear(edit self, line: Str) {
+  // Talk ends no connection, disturbs nothing that's queued, and leaves the game most of the
+  // outbox.
+  claim @outbox.is_last == old @outbox.is_last
+  claim @outbox.text.starts_with(old @outbox.text)
+  claim @outbox.text == old @outbox.text
+    or @outbox.text.size <= 16 << 10
+    or (@outbox.text == old @outbox.text + too_much_talk
+      and @is_missing_talk
+      and not old @is_missing_talk)
+
+  // Someone who isn't that far behind gets the line.
+  claim if not @outbox.is_last
+      and max(old @talk_waiting, (old @outbox.text).size) + line.size < 16 << 10 {
+    @outbox.text == old @outbox.text + "{line}\n"
+  }
+
   if @outbox.is_last { return }
   has_room = @has_room_for(line)
   if not has_room and @is_missing_talk { return }

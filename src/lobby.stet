@@ -111,6 +111,10 @@ pub fn Lobby.run(edit self, edit tx: Tx, session: Session, order: Command) fails
   claim before Guests.tell(_, _, to, _) { to == session.name or not CardTable.look called }
   claim CardTable.play_for_seat never called
 
+  // They say what they typed, under their own name, and that changes no table, seat or code.
+  claim before Lobby.say(_, _, speaker, text) { speaker == session.name and order == :say(text) }
+  claim if order is :say(_) { identical(self, Lobby { ..old self, guests: @guests }) }
+
   // Whether a card is too late is judged by the real time.
   claim before CardTable.play(_, _, _, at) { last Clock.monotonic returned now and at == now }
 
@@ -225,6 +229,24 @@ fn Lobby.join(edit self, edit tx: Tx, name: Str, id: Int) fails Refused {
 }
 
 fn Lobby.say(edit self, edit tx: Tx, name: Str, text: Str) fails Refused {
+  // Only the speaker and those found at their table are told, and only this one line.
+  claim before Guests.tell(_, _, to, lines) { to == name and lines == "{name} says: {text}" }
+  claim before Guests.tell_talk(_, _, to, line) {
+    line == "{name} says: {text}"
+      and last Lobby.listeners(name: name) returned found
+      and found.has(to)
+  }
+
+  // Each of them is, and nobody is told of a line that's refused.
+  claim if succeeds { Guests.tell called and Lobby.listeners returned _ }
+  claim after Lobby.listeners returned found {
+    every person in found { Guests.tell_talk(name: person) called }
+  }
+
+  claim if fails { identical(self, old self) }
+  claim if text.is_empty() or text.has_controls() { fails }
+  claim if succeeds { Codes.is_given_away(name: name, text: text) returned false }
+
   _ = @own_table(name)
   if text.is_empty() { fail Refused { why: "Say what?" } }
 
@@ -234,7 +256,14 @@ fn Lobby.say(edit self, edit tx: Tx, name: Str, text: Str) fails Refused {
 
   line = words.talk(name, text)
   @guests.tell(edit tx, name, line)
-  for person in @listeners(name) { @guests.tell_talk(edit tx, person, line) }
+  listeners = @listeners(name)
+  for at, person in listeners {
+    invariant after Lobby.listeners returned _ {
+      every told in listeners[..at] { Guests.tell_talk(name: told) called }
+    }
+
+    @guests.tell_talk(edit tx, person, line)
+  }
 }
 
 fn Lobby.leave(edit self, edit tx: Tx, name: Str, id: Int) {
