@@ -10,6 +10,7 @@ type Step =
   | join(Guest, friend: Guest)
   | start(Guest)
   | look(Guest)
+  | say(Guest)
   | leave(Guest)
   | reconnect(Guest)
   | hang_up(Guest)
@@ -62,6 +63,7 @@ fn take_step(step: Step) {
     :join(guest, friend) => attempt(guest, :join(friend.name))
     :start(guest) => attempt(guest, :start)
     :look(guest) => attempt(guest, :look)
+    :say(guest) => attempt(guest, :say("hello"))
     :leave(guest) => attempt(guest, :leave)
     :reconnect(guest) => {
       hang_up(guest.name)
@@ -125,11 +127,35 @@ test "whatever guests do, each sits where the lobby thinks, and nothing outlasts
   })
 }
 
+test "wherever guests have got to, what one says reaches just those connected at their table" (
+  steps: List<Step>,
+  speaker: Guest,
+) with Shared = new() {
+  for guest in Guest.all { arrive(guest.name) }
+  attempt(:ann, :open(3))
+  attempt(:bob, :join("ann"))
+  for step in steps { take_step(step) }
+  _ = connect(speaker.name)
+  if not is_connected(speaker.name) { return }  // They came back less than 5 seconds ago.
+
+  connected = Guest.all.filter(guest => is_connected(guest.name))
+  for guest in connected { _ = take_text(guest.name) }
+  attempt(speaker, :say("hi"))
+  for guest in connected {
+    is_at_table = shared_state.read(
+      Shared,
+      lobby => lobby.table_of(speaker.name) is some(id) and lobby.table_of(guest.name) == id,
+    )
+    expect take_text(guest.name) == if is_at_table { "{speaker.name} says: hi\n" } else { "" }
+  }
+}
+
 const bobs_steps: List<Step> = [
   :open(:bob, 3),
   :join(:bob, friend: :ann),
   :start(:bob),
   :look(:bob),
+  :say(:bob),
   :leave(:bob),
   :reconnect(:bob),
   :come_back(:bob),

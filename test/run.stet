@@ -1,6 +1,6 @@
 // Tries the built server on real sockets: 300 people play whole games at once, at tables of five.
-// Then as many games as it allows are left standing still, and it's shut down while a guest is
-// sending an endless line.
+// Then one guest floods another with talk, as many games as it allows are left standing still,
+// and it's shut down while a guest is sending an endless line.
 // PROGRAM has the server's path, and PORT has a free port.
 import exec
 import net
@@ -24,6 +24,7 @@ fn main() {
     if results.any(result => result != results[0]) { panic("a table disagrees on who won") }
   })
 
+  check_flood_of_talk(port)
   check_limit_on_still_games(port)
 
   socket = net.connect("127.0.0.1", port)
@@ -38,6 +39,36 @@ fn main() {
       if exec.stop(server, :term, 3s) is not :exited(0) { panic("the server didn't stop promptly") }
     },
   )
+}
+
+// Cat says 10 MB, which is more than a socket holds. Ann reads none of it until it's over.
+fn check_flood_of_talk(port: net.Port) {
+  (for_ann, for_cat) = (net.connect("127.0.0.1", port), net.connect("127.0.0.1", port))
+  var ann = listener.wrap_outgoing(for_ann.id(), 60s)
+  var cat = listener.wrap_outgoing(for_cat.id(), 60s)
+  ann.send("Ann\nopen 3\n")
+  read_until(edit ann, "Ann sits down.")
+  cat.send("Cat\njoin Ann\n")
+  read_until(edit cat, "Cat sits down.")
+  for _ in 0..400 {
+    cat.send("{"say {"x".repeat(252)}\n".repeat(100)}say more\n")
+    read_until(edit cat, "Cat says: more")
+  }
+
+  // Her command is run though she's still not reading, and she's sent what comes of it.
+  ann.send("start\n")
+  ann.flush()
+  read_until(edit cat, "Waiting for Ann...")
+  read_until(edit ann, "You're too far behind to hear")
+  read_until(edit ann, "Your turn.")
+  ann.send("quit\n")
+  read_until(edit ann, "Fair winds!")
+  cat.send("quit\n")
+  read_until(edit cat, "Fair winds!")
+}
+
+fn read_until(edit connection: Connection, start: Str) {
+  while not read_line(edit connection).starts_with(start) {}
 }
 
 fn check_limit_on_still_games(port: net.Port) {
@@ -117,4 +148,4 @@ fn join(edit connection: Connection, friend: Str) {
   }
 }
 
-fn read_line(edit connection: Connection) -> Text { connection.read_line(256).utf8_lossy() }
+fn read_line(edit connection: Connection) -> Text { connection.read_line(512).utf8_lossy() }
