@@ -87,6 +87,7 @@ These hold for every call that returns. That the code never panics is only teste
   and code, the same people come and go and the same cards are played at the same times, then every
   message, refusal and `look` is the same, byte for byte (src/privacy.stet). This says nothing of how
   long a reply takes, and a computer does think slightly longer when it has more cards to choose from.
+  Nor does it cover what people choose to say.
 - The lobby looks and plays under the name that it's given, and passes a table's message only to the
   guest that it's addressed to. The proofs stop there. That a connection goes by its own name and is
   sent only that name's messages is only tested, as are the lobby's own replies.
@@ -107,14 +108,24 @@ These hold for every call that returns. That the code never panics is only teste
 - A return restarts the clock, unless a connected person was already waiting for another seat. While
   it's your turn and you're connected, nobody's going or coming back moves your deadline. A drop may
   lift it, and a return that then sets one gives you your full time.
-- A name alone is refused if the lobby finds it connected or seated. A code gets its caller only the
-  seat and the `look` of the person found for it. Once a connection is found to have been replaced,
-  none of its commands is run, and its end changes no table. Those lookups are only tested.
+- A name alone is refused if the lobby finds it connected or seated, or finds that it's a code. A code
+  gets its caller only the seat and the `look` of the person found for it. Once a connection is found to
+  have been replaced, none of its commands is run, and its end changes no table. Those lookups are only
+  tested.
 
 **Messages**
-- Only news of a change of seats between games can be left out or replaced, as it is when there's too
-  much of it. The lobby hands every other message of a table, as it was written, to its guest's outbox.
-  That it gets from there to the socket is only tested.
+- Apart from talk, only news of a change of seats between games can be left out or replaced, as it is
+  when there's too much of it. The lobby hands every other message of a table, as it was written, to its
+  guest's outbox. That it gets from there to the socket is only tested.
+
+**Talking**
+- `say` changes no table, so it plays no card and changes no hand, score, miss or turn's clock.
+- What you say is put under your own name, has no control character, and is passed to you and to each
+  person found connected at your table, and to nobody else. Finding them is only tested, and so is that
+  plain text is accepted. Nobody else is told of a line that's refused.
+- Adding another's talk to your outbox never marks you to be cut off, disturbs nothing that's there, and
+  fills it to 16 KB at most, apart from one notice for each gap. If you're counted as less far behind
+  than that, the line is added. That count, and that a flood doesn't fill your socket, are only tested.
 
 **Seats**
 - Before a game, a newcomer takes the next seat, and when someone leaves the others keep their order.
@@ -131,7 +142,9 @@ These hold for every call that returns. That the code never panics is only teste
   and the limits on lines and silence.
 - That a half-typed command, however long, holds up neither a guest's messages nor a shutdown, and
   that no part of an overlong line is run.
-- That a guest who repeats commands can't flood another guest, or leave work piling up in the lobby.
+- That a guest who repeats commands can't get another cut off, flood them with anything but talk, or
+  leave work piling up in the lobby.
+- That you can't say your own code, and that a guest who keeps up hears all of a flood of talk.
 - That the server keeps a game moving when someone leaves, goes silent or stops reading, and races for
   a name, a seat or the last moment of a turn.
 - That codes are random, when they expire, the 5 seconds between returns, and that a replaced connection
