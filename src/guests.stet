@@ -1,5 +1,5 @@
 // The people who are connected, and what each has yet to be sent. Only a guest's own task writes to
-// their socket, so one who reads slowly delays nobody else.
+// their socket, so one who reads slowly delays nobody else, apart from a moment's wait to talk.
 import net
 import rate_limit { Bucket, BucketLimit }
 import shared_state { Table, Tx, Visitor }
