@@ -62,7 +62,8 @@ number of games standing still. A shutdown waits for none of them, and no code o
   on. There's a round for each player. The highest total wins, and a tie shares the win.
 
 ## What's proved
-These hold for every call that returns. That the code never panics is only tested.
+These hold for every call that returns. That the code never panics is only tested. A card is timed by
+when the server gets to it, and nothing proves that this is soon after you sent it.
 
 **The rules**
 - A trick goes to the card closest around the compass to the final wind, and a tie to the earlier card.
@@ -75,7 +76,7 @@ These hold for every call that returns. That the code never panics is only teste
   seat's score is what its chains were worth.
 - Each round is dealt from a new shuffle of all 48 cards, and no card is in two places. Nobody runs out
   of cards early or has any left over. That the shuffle is fair is only tested.
-- The first seat leads the first round and the next seat each later one, and the game ends after a
+- The first seat leads the first round, the second seat the second, and so on. The game ends after a
   round for each seat. The winners are exactly the seats with the highest score.
 - The standings and the line that names the winners are written from each seat's own score and name.
   Laying those out as text is only tested.
@@ -88,9 +89,9 @@ These hold for every call that returns. That the code never panics is only teste
   message, refusal and `look` is the same, byte for byte (src/privacy.stet). This says nothing of how
   long a reply takes, and a computer does think slightly longer when it has more cards to choose from.
   Nor does it cover what people choose to say.
-- The lobby looks and plays under the name that it's given, and passes a table's message only to the
-  guest that it's addressed to. The proofs stop there. That a connection goes by its own name and is
-  sent only that name's messages is only tested, as are the lobby's own replies.
+- A `look` or a card under your name acts only for your seat, and a table's message is passed on only
+  under the name that it's addressed to. The proofs stop there. That your connection goes by your name
+  and gets only your messages is only tested, as are replies that come from no table, such as `tables`.
 
 **Time**
 - If one connected person is waiting for another, the turn falls due after 90 seconds, or 15 after a
@@ -102,30 +103,32 @@ These hold for every call that returns. That the code never panics is only teste
   can join a game that's under way, or start another over it.
 
 **Going and coming back**
-- Being cut off or coming back changes no hand, chain, score or miss, and nobody else's seat.
+- Being marked as away, or as back, changes no hand, chain, score or miss, and nobody else's seat. That
+  a dropped connection marks you as away, and that the table is kept for you, are only tested.
 - A card falls due for someone who's away after a computer's pause, and neither counts as a miss nor
   clears one. None falls due while nobody is connected. Between games, nobody at a table is away.
-- A return restarts the clock, unless a connected person was already waiting for another seat. While
-  it's your turn and you're connected, nobody's going or coming back moves your deadline. A drop may
-  lift it, and a return that then sets one gives you your full time.
-- A name alone is refused if the lobby finds it connected or seated, or finds that it's a code. A code
-  gets its caller only the seat and the `look` of the person found for it. Once a connection is found to
-  have been replaced, none of its commands is run, and its end changes no table. Those lookups are only
-  tested.
+- A return restarts the clock, unless a connected person was already waiting for someone else to play.
+- While you're connected, nobody's going or coming back shortens your turn. If the others all drop, your
+  turn has no limit, and when one returns you get your full time.
+- A name is refused if it's in use or is a working code. A code gets its caller only its owner's seat
+  and `look`. Once a new connection has taken over, the old one can run no command, and its end changes
+  no table. Looking up those names, codes and connections is only tested.
 
 **Messages**
-- Apart from talk, only news of a change of seats between games can be left out or replaced, as it is
-  when there's too much of it. The lobby hands every other message of a table, as it was written, to its
-  guest's outbox. That it gets from there to the socket is only tested.
+- Every message that a table writes for you is passed on unchanged, apart from news of who comes and
+  goes between games, which is cut short when there's too much of it. Queuing and sending your messages
+  are only tested. If 64 KB is waiting for you, the rest is dropped and you're disconnected.
 
 **Talking**
-- `say` changes no table, so it plays no card and changes no hand, score, miss or turn's clock.
+- `say` itself plays no card, and changes no hand, score, miss or turn's clock. But the proof leaves out
+  its wait for slow listeners. After a very long paste, that can delay your next card and your own
+  messages enough to cost you a turn (see REVIEWS.md).
 - What you say is put under your own name, has no control character, and is passed to you and to each
   person found connected at your table, and to nobody else. Finding them is only tested, and so is that
   plain text is accepted. Nobody else is told of a line that's refused.
-- Adding another's talk to your outbox never marks you to be cut off, disturbs nothing that's there, and
-  fills it to 16 KB at most, apart from one notice for each gap. If you're counted as less far behind
-  than that, the line is added. That count, and that a flood doesn't fill your socket, are only tested.
+- Someone else's line is queued for you if it leaves you less than 16 KB behind, and never takes your
+  queue past that size or disturbs what's in it. Measuring how far behind you are is only tested. So is
+  that you get one notice for each gap, and that a flood can't get you cut off.
 
 **Seats**
 - Before a game, a newcomer takes the next seat, and when someone leaves the others keep their order.
