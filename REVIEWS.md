@@ -70,3 +70,62 @@ These are known gaps, or look deliberate, but each could hurt a player.
   repeated `tables`.
 
 Not tried: the 30 minutes of silence, and what a computer's thinking time gives away.
+
+## 2027-01-08, of be6c92a
+This looked where the review above didn't. The code hasn't changed since, so its two bugs still stand.
+Everything here was seen on the built server, over loopback.
+
+### Bug
+**With little memory, one stranger can stop everyone's games for good.** It takes a small server: it
+happened with limits of 64 and 96 MB, and not with 128 or 256 MB.
+
+Input: run the server with `STET_MEMORY=64M`. Ten people each play a game against computers. A stranger
+connects, sends a new name and `start`, waits for the prompt, and resets the connection. He repeats that
+about 9,000 times, on one connection at a time, which takes 6 seconds.
+
+Right answer: the ten games go on. Nobody can get me cut off, or stop the computers at my table, by
+repeating a command (rule 7). The owner has accepted only that one caller can use up the room for games
+that stand still. NOTES.md says that no input is known to stop a game by a panic, and README.md gives
+no least amount of memory.
+
+What it did, in 3 runs of 3:
+- 29 of the 30 games stopped with nothing said, and `look` showed `Waiting for King Boreas...` or
+  another computer. The thirtieth player was cut off.
+- A newcomer was reset on giving a name, with no message, even 5 minutes after the stranger had gone.
+- After 10.5 minutes newcomers were welcome again, but all 29 games were still stopped.
+- The log had `task stopped: Memory`, and the panic `the shared state can't grow`.
+
+With `STET_MEMORY=96M` it took 10,000 still games, and then 292 guests who each sent `rules` 5,000 times
+and didn't read. One or two of the ten players were cut off in each of 3 runs, and in one run the other
+nine games stopped.
+
+### For the owner to decide
+- **A link that dies without a word isn't noticed for 17 minutes.** Ann's socket dropped every packet
+  from the start of her game with Bob. She never became away, so Bob waited out all 27 of her turns,
+  which took 8 minutes. Then her code had expired, her name was "taken", and Bob's `start` got `Only Ann
+  can start the game.` She was unseated 9 minutes later. The 60 seconds that NOTES.md gives for someone
+  who has stopped reading didn't apply. At a quiet table before a game, it took 3 minutes.
+- **Someone who waits patiently can be cut off in their first turn.** Bob joined Ann and typed nothing
+  more. She started after 29 minutes 40 seconds. Ten seconds into his 90 he was disconnected for
+  silence, with no warning, and a computer played his card. His code worked. Should a prompt restart
+  the 30 minutes?
+- **A full server refuses a working code.** With the server limited to 256 open files, one local address
+  took all the free slots with 156 silent, named guests. Ann's `back` got `The cloud is full.`
+- **`say` needs an ASCII space after it.** With U+3000, the space of Japanese keyboards, or with U+00A0,
+  the reply is `That isn't a command.`
+
+### What else was tried, and found right
+- 52,000 `look`s in 300 whole games, with 503 drops, 490 returns and takeovers, and 138 people who left
+  to start another game. A separate model checked the hands, chains, scores, trick, who was away and the
+  compass in all 16 winds. After each game the codes had expired and just the right names were free.
+- The 30 minutes of silence on the real clock: alone in a game and then back to the same hand, while
+  being sent messages, and after a half-typed line.
+- A computer's thinking time, over 1,200 plays for someone who was away. The median was 0.35 to 0.41 ms
+  with 1 to 6 legal cards, and 0.52 ms with 9, and the ranges overlap. It's a weak hint, as NOTES.md says.
+- Floods at the name prompt from up to 1,000 callers, and endless lines from 200, delayed nobody. 3,000
+  guests repeating `tables` beside 10,000 open tables held one card for 4.5 seconds, and no later one.
+  400,000 games started and left took no lasting memory.
+- `back`, a card and `quit` in one write before a half-close, `quit` just before a reset, a second
+  `start` during a game, the list of the oldest 20 tables, and a second server on the same port.
+- SIGTERM, SIGINT and a restart at once on the same port. Players got their goodbye. A caller with a
+  large backlog of unread replies holds a shutdown for 3.5 seconds, which is the listener's way.
