@@ -1,0 +1,121 @@
+// Tries the built server with little memory: ten people play computers while strangers use up all
+// the room that they can. PROGRAM has the server's path, and PORT has a free port.
+import exec
+import io
+import net
+import settings
+import tasks
+import server/listener { Connection }
+
+fn main() {
+  port = settings.port("PORT") else panic("PORT isn't set")
+  check_games_go_on(port, 64, players => abandon_games(port, edit players))
+  check_games_go_on(port, 96, players => {
+    abandon_games(port, edit players)
+    crowd(port, 300, edit players)
+  })
+}
+
+fn check_games_go_on<E>(port: net.Port, megabytes: Int, attack: fn(edit List<Client>) fails E) {
+  program = Env.get("PROGRAM") else panic("PROGRAM isn't set")
+  command = exec.any_program(program, ["--listen", "127.0.0.1:{port}", "--pause", "0s"])
+  start = exec.Start {
+    output: :pipe,
+    error: :file("log", :truncate),
+    settings: [exec.any_env("STET_MEMORY", "{megabytes}M")],
+  }
+
+  :started(server) = exec.start(command, start) else panic("the server didn't start")
+  if Exec.stream(server, :output)?.next() is none { panic("the server didn't start") }
+
+  Log.line("trying {megabytes} MB")
+  var players = List.filled_by(10, number => call(port, "player{number}\nstart\n"))
+  attack(edit players)
+  for edit player in players {
+    while player.play_turn() {}
+    player.connection.send("quit\n")
+  }
+
+  if exec.stop(server, :term, 5s) is not :exited(0) { panic("the server didn't stop") }
+  log = io.read("log").utf8_lossy()
+  if log.contains("panic") or log.contains("stopped") { panic("the server logged: {log}") }
+}
+
+// A stranger starts 12,000 games, and drops from each. A newcomer can then start one.
+fn abandon_games(port: net.Port, edit players: List<Client>) {
+  for batch in 0..24 {
+    _ = tasks.all(
+      () => play_turns(edit players),
+      () => {
+        for number in 0..500 { start_and_drop(port, "mal{batch}x{number}") }
+      },
+    )
+  }
+
+  start_and_drop(port, "newcomer")
+}
+
+fn start_and_drop(port: net.Port, name: Str) {
+  var client = call(port, "{name}\nstart\n")
+  client.read_until("Your turn.")
+}
+
+// This many callers ask for far more than they read.
+fn crowd(port: net.Port, count: Size, edit players: List<Client>) {
+  var callers = List.filled_by(count, number => {
+    socket = connect(port)
+
+    // This fails for some of those who are turned away.
+    _ = Net.write(socket, "crowd{number}\n{"rules\n".repeat(5000)}")
+    socket
+  })
+
+  for _ in 0..5 {
+    _ = tasks.sleep(200ms)
+    play_turns(edit players)
+  }
+
+  callers.clear()
+}
+
+fn play_turns(edit players: List<Client>) {
+  for edit player in players {
+    if not player.play_turn() { panic("a game ended early") }
+  }
+}
+
+unique type Client { socket: net.Conn, connection: Connection }
+
+// The connection is reset when it's dropped.
+fn connect(port: net.Port) -> net.Conn {
+  socket = net.connect("127.0.0.1", port)
+  Net.reset_on_close(socket)
+  socket
+}
+
+fn call(port: net.Port, lines: Str) -> Client {
+  socket = connect(port)
+  var connection = listener.wrap_outgoing(socket.id(), 20s)
+  connection.send(lines)
+  Client { socket, connection }
+}
+
+fn Client.read_line(edit self) -> Text { @connection.read_line(512).utf8_lossy() }
+
+fn Client.read_until(edit self, text: Str) {
+  while not @read_line().contains(text) {}
+}
+
+// Waits for a turn, and plays the first card on offer. Returns false if the game ends instead.
+fn Client.play_turn(edit self) -> Bool {
+  var offered = List<Text>()
+  loop {
+    line = @read_line()
+    if line.starts_with("== Game over.") { return false }
+    if line.words().list() is [card, "wind", "to", ..] { offered.push(card) }
+    if line.starts_with("Your turn.") {
+      @connection.send("{offered[0]}\n")
+      return true
+    }
+  }
+}
