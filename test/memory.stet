@@ -3,6 +3,7 @@
 import exec
 import io
 import net
+import random
 import settings
 import tasks
 import server/listener { Connection }
@@ -14,6 +15,10 @@ fn main() {
     abandon_games(port, edit players)
     crowd(port, 300, edit players)
   })
+
+  for megabytes in [64, 150, 256] {
+    check_games_go_on(port, megabytes, players => fill_up(port, megabytes, edit players))
+  }
 }
 
 fn check_games_go_on<E>(port: net.Port, megabytes: Int, attack: fn(edit List<Client>) fails E) {
@@ -57,7 +62,40 @@ fn abandon_games(port: net.Port, edit players: List<Client>) {
 
 fn start_and_drop(port: net.Port, name: Str) {
   var client = call(port, "{name}\nstart\n")
-  client.read_until("Your turn.")
+  _ = client.read_until("Your turn.")
+}
+
+// Leaves more games of all kinds than can stand still, and then brings more callers than can get
+// in.
+fn fill_up(port: net.Port, megabytes: Int, edit players: List<Client>) {
+  var rng = random.new(megabytes)
+  codes = List.filled_by(megabytes * 40, number => {
+    if number % 1000 == 0 { play_turns(edit players) }
+    play_and_drop(port, "table{number}", people: 1 + rng.below(5), turns: rng.below(4))
+  })
+
+  crowd(port, megabytes * 3, edit players)
+  if megabytes < 256 { return }
+  var owner = call(port, "back {codes[9_999]}\n")
+  _ = owner.read_until("Welcome back")
+}
+
+// The host plays this many turns after the others have dropped. Returns the host's code.
+fn play_and_drop(port: net.Port, name: Str, people: Int, turns: Int) -> Text {
+  var host = call(port, "{name}\nopen 5\n")
+  _ = host.read_until("sits down")
+  var others = List.filled_by(people - 1, seat => {
+    var other = call(port, "{name}seat{seat}\njoin {name}\n")
+    _ = other.read_until("sits down")
+    other
+  })
+
+  host.connection.send("start\n")
+  line = host.read_until("type: back")
+  others.clear()
+  for _ in 0..turns { _ = host.play_turn() }
+  _ = host.read_until("Your turn.")
+  Text(line.last_bytes(12))
 }
 
 // This many callers ask for far more than they read.
@@ -76,6 +114,7 @@ fn crowd(port: net.Port, count: Size, edit players: List<Client>) {
   }
 
   callers.clear()
+  _ = tasks.sleep(1s)  // The server has to notice that they've gone.
 }
 
 fn play_turns(edit players: List<Client>) {
@@ -102,8 +141,12 @@ fn call(port: net.Port, lines: Str) -> Client {
 
 fn Client.read_line(edit self) -> Text { @connection.read_line(512).utf8_lossy() }
 
-fn Client.read_until(edit self, text: Str) {
-  while not @read_line().contains(text) {}
+// Returns the next line that contains `text`.
+fn Client.read_until(edit self, text: Str) -> Text {
+  loop {
+    line = @read_line()
+    if line.contains(text) { return line }
+  }
 }
 
 // Waits for a turn, and plays the first card on offer. Returns false if the game ends instead.
