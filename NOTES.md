@@ -29,6 +29,7 @@
 12. Nobody can hold up my game, shorten my turn or get me cut off by going and coming back.
 13. What I say reaches only my own table, as one line under my own name.
 14. Talking plays no card, and changes no hand, score, miss or turn's clock.
+15. Nobody can stop my game or get me cut off by using up the server's memory.
 
 ## Other rules
 - The spec leaves open the suits, off-suit winners, swings, tangles and scores. The owner has settled

@@ -43,9 +43,27 @@ most once in 5 seconds. Meanwhile a computer plays your cards, and your name sta
 until the game ends, or until you type `leave` or `quit`, which give up your seat for good.
 
 If nobody at the table is connected, the game stands still. After 10 unbroken minutes of that, the
-table closes and its names are free. At most 10,000 games stand still at once, and a table that would
-exceed that closes at once. One caller can use up all of that room, since an address may leave any
-number of games standing still. A shutdown waits for none of them, and no code outlives it.
+table closes and its names are free. At most 10,000 games stand still at once, or fewer with little
+memory, and a table that would exceed that closes at once. One caller can use up all of that room, since
+an address may leave any number of games standing still. A shutdown waits for none of them, and no code
+outlives it.
+
+## Memory
+Set the server's limit as in `STET_MEMORY=256M`. Otherwise it's the container's or the machine's memory.
+The server takes on only as much as fits, so that nobody can stop a game by using it up:
+
+| Limit | Connections | Games that stand still |
+|-|-|-|
+| under 64 MB | It says so, and exits with code 1 | |
+| 64 MB | 85 | 2,500 |
+| 96 MB | 128 | 3,750 |
+| 128 MB | 170 | 5,000 |
+| 256 MB | 341 | 10,000 |
+| 1 GB | 1,365 | 10,000 |
+
+That's a connection for each 768 KB, if the limit on open files allows, and a few more for addresses
+that have none. Further callers get `The cloud is full. Try again later.` A container's own limit also
+counts the system's memory for sockets, so set `STET_MEMORY` to at most two thirds of it.
 
 ## The game
 - **Cards.** Each of the 48 has one of 16 compass points and one of three gusts, as in `NNE2`. The
@@ -154,6 +172,7 @@ when the server gets to it, and nothing proves that this is soon after you sent 
   is sent nothing after its goodbye. Drawn drops and returns are checked against a plain model of the
   clock and the messages.
 - The limits on games that stand still, and that a shutdown doesn't wait for 10,000 of them.
+- That games go on in 64 to 256 MB while strangers use up all the room for games and connections.
 - That a computer beats random play, and that the built server runs 100 games at once.
 
 Games are kept only in memory, and the connection isn't encrypted, so anyone who can read your

@@ -13,9 +13,9 @@ const max_tables_listed = 20
 
 // A game stands still while someone is away from it and nobody is connected.
 const max_time_still = 10m
-const max_games_still = 10_000
 
-pub const table_opened = tasks.Notify.new()
+pub const table_unwatched = tasks.Notify.new()
+pub const table_set_aside = tasks.Notify.new()
 pub const table_changed = tasks.Notify.new()  // derived by the table's id
 
 pub shared port Shared = SharedState<Lobby>
@@ -26,6 +26,8 @@ pub type Lobby {
   seating: Table<Text, Int> = Table(),  // the table of each seated guest, by their name's key
   unwatched: KeyQueue<Int> = KeyQueue(),  // open tables that the timekeeper has yet to pick up
   still: Table<Int, MonotonicTime> = Table(),  // the tables that stand still, and when each closes
+  set_aside: KeyQueue<Int> = KeyQueue(),  // those that the timekeeper has put down, oldest first
+  max_games_still: Int,
   codes: Codes = Codes(),  // one for each person in a game
   next_table: Int = 1,
 }
@@ -36,10 +38,13 @@ fn Lobby.visit_tables(edit self, edit visitor: Visitor) {
   @seating.visit(edit visitor)
   @unwatched.visit(edit visitor)
   @still.visit(edit visitor)
+  @set_aside.visit(edit visitor)
   @codes.visit(edit visitor)
 }
 
-pub fn new() -> SharedState<Lobby> { shared_state.new(Lobby {}, Lobby.visit_tables) }
+pub fn new(max_games_still: Int) -> SharedState<Lobby> {
+  shared_state.new(Lobby { max_games_still }, Lobby.visit_tables)
+}
 
 pub fn Lobby.arrive(edit self, edit tx: Tx, name: Name) -> Session fails Refused {
   // A name alone never gets a caller a seat, or another guest's place.
@@ -167,6 +172,19 @@ pub fn Lobby.listeners(self, name: Str) -> List<Text> {
 
 pub fn Lobby.next_unwatched(edit self) -> Int? { @unwatched.pop_front() }
 
+// Returns true if the table stands still. It then needs no watching until someone comes back.
+pub fn Lobby.set_aside_if_still(edit self, edit tx: Tx, id: Int) -> Bool {
+  if not @still.has(id) { return false }
+  @set_aside.push_back(id)
+  tx.wake_all(table_set_aside)
+  true
+}
+
+// The table that has been set aside for longest, and when it closes.
+pub fn Lobby.next_to_close(self) -> (Int, MonotonicTime)? {
+  @set_aside.first().map(id => (id, @still.at(id)))
+}
+
 // When the server next has to play a card at a table, or close it.
 pub type Alarm = at(MonotonicTime) | off | closed
 
@@ -216,10 +234,15 @@ fn Lobby.open(edit self, edit tx: Tx, name: Str, seat_count: SeatCount) -> Int f
   id = @next_table
   @next_table += 1
   @tables.put(id, CardTable(seat_count))
-  @unwatched.push_back(id)
-  tx.wake_all(table_opened)
+  @ask_for_watcher(edit tx, id)
   @join(edit tx, name, id)
   id
+}
+
+fn Lobby.ask_for_watcher(edit self, edit tx: Tx, id: Int) {
+  @set_aside.remove(id)
+  @unwatched.push_back(id)
+  tx.wake_all(table_unwatched)
 }
 
 fn Lobby.join(edit self, edit tx: Tx, name: Str, id: Int) fails Refused {
@@ -319,13 +342,14 @@ fn Lobby.change_table<E>(edit self, edit tx: Tx, id: Int, change: fn(edit CardTa
     for name in were_away { @unseat(name) }
   }
 
+  if @set_aside.has(id) { @ask_for_watcher(edit tx, id) }  // Someone has come back.
   @keep_or_close(id)
   tx.wake_all(table_changed.derive(id))
 }
 
 fn Lobby.keep_or_close(edit self, id: Int) {
   if not @tables.at(id).seats.people().is_empty() { return @still.remove(id) }
-  if @tables.at(id).seats.away().is_empty() or @still.size() >= max_games_still {
+  if @tables.at(id).seats.away().is_empty() or @still.size() >= @max_games_still {
     return @close(id)
   }
 
@@ -338,4 +362,5 @@ fn Lobby.close(edit self, id: Int) {
   @tables.remove(id)
   @unwatched.remove(id)
   @still.remove(id)
+  @set_aside.remove(id)
 }

@@ -75,8 +75,10 @@ fn take_step(step: Step) {
     :let_time_pass(count) => for _ in 0..count {
       _ = tasks.sleep(90s)
       shared_state.change(Shared, (lobby, tx) => {
+        while lobby.next_unwatched() is not none {}
         for id in lobby.tables.keys() {
           lobby.play_if_due(edit tx, id, 1s)
+          if not lobby.set_aside.has(id) { _ = lobby.set_aside_if_still(edit tx, id) }
           lobby.close_if_due(id)
         }
       })
@@ -89,6 +91,7 @@ fn Lobby.is_consistent(self) -> Bool {
   for id in @tables.keys() {
     (people, away) = (@tables.at(id).seats.people(), @tables.at(id).seats.away())
     if @still.has(id) != people.is_empty() { return false }
+    if @set_aside.has(id) and not @still.has(id) { return false }
     if (people + away).is_empty() or (people + away).any(name => @table_of(name) != id) {
       return false
     }
@@ -109,7 +112,7 @@ fn Lobby.is_consistent(self) -> Bool {
 
 test "whatever guests do, each sits where the lobby thinks, and nothing outlasts them" (
   steps: List<Step>,
-) with Shared = new() {
+) with Shared = new(10_000) {
   for guest in Guest.all { arrive(guest.name) }
 
   for step in steps {
@@ -121,16 +124,27 @@ test "whatever guests do, each sits where the lobby thinks, and nothing outlasts
   take_step(:let_time_pass(7))  // That's over 10 minutes.
   shared_state.read(Shared, lobby => {
     // This names every field, so a new one has to be accounted for here.
-    Lobby { guests: _, tables, seating, unwatched, still, codes: issued, next_table: _ } = lobby
+    Lobby {
+      guests: _,
+      tables,
+      seating,
+      unwatched,
+      still,
+      set_aside,
+      max_games_still: _,
+      codes: issued,
+      next_table: _,
+    } = lobby
+
     expect tables.is_empty() and seating.is_empty() and unwatched.is_empty() and still.is_empty()
-    expect codes.are_held_by(issued, [])
+    expect set_aside.is_empty() and codes.are_held_by(issued, [])
   })
 }
 
 test "wherever guests have got to, what one says reaches just those connected at their table" (
   steps: List<Step>,
   speaker: Guest,
-) with Shared = new() {
+) with Shared = new(10_000) {
   for guest in Guest.all { arrive(guest.name) }
   attempt(:ann, :open(3))
   attempt(:bob, :join("ann"))
@@ -163,7 +177,7 @@ const bobs_steps: List<Step> = [
 ]
 
 test "whatever another guest does over and over, a guest is sent only a little at once"
-    with Shared = new() {
+    with Shared = new(10_000) {
   for guest in Guest.all { arrive(guest.name) }
 
   // Ann is the host or joins one, and the game may have started.
@@ -183,7 +197,7 @@ test "whatever another guest does over and over, a guest is sent only a little a
 }
 
 test "a new game doesn't wait for the timekeeper behind tables that have closed"
-    with Shared = new() {
+    with Shared = new(10_000) {
   for guest in Guest.all { arrive(guest.name) }
 
   for _ in 0..100 {
@@ -272,7 +286,7 @@ fn Script.seen_from(self, seat: Size) -> (Text, Text) {
   var by_player = "", by_outsider = ""
 
   // The spare deck is for the case that the last card that they try ends a round.
-  with Shared = new(), Random = stacked(@decks + [copy cards.deck]) {
+  with Shared = new(10_000), Random = stacked(@decks + [copy cards.deck]) {
     for name in names + ["outsider"] { arrive(name) }
 
     expect refusal(names[0], :open(@seat_count)) == ""
@@ -376,7 +390,7 @@ fn check_card_from(name: Str, miss: SeenMiss?, edit rng: random.Rng) {
 }
 
 test "whoever misses and whenever, just their cards of the next 3 seconds are too late" (seed: u32)
-    with Shared = new() {
+    with Shared = new(10_000) {
   var rng = random.new(seed), misses = Map<Text, SeenMiss>()
   for guest in Guest.all { arrive(guest.name) }
 
@@ -487,7 +501,7 @@ fn Absences.check_step(edit self, edit rng: random.Rng) -> Bool {
 
 test "whoever goes and comes back, and whenever, the clock and the messages match a plain model" (
   seed: u32,
-) with Shared = new() {
+) with Shared = new(10_000) {
   for name in trio { arrive(name) }
   attempt(:ann, :open(4))
   for guest in [Guest.bob, :cat] { attempt(guest, :join("ann")) }

@@ -3,6 +3,7 @@ import cli
 import net
 import tasks
 import server/listener
+import ./capacity
 import ./card_table { CardTable }
 import ./game
 import ./guests
@@ -51,7 +52,12 @@ data Options is cli.Cli {
 // The exit code is 2 for a bad option, and 1 for any other failure.
 fn main() {
   Options { listen: address, pause } = cli.read<Options>("weathervanes")
-  with Shared = lobby.new() {
+  memory_limit = capacity.memory_limit() else {
+    Log.line("the memory limit is too low: the server needs at least {capacity.min_megabytes} MB")
+    tasks.quit(1)
+  }
+
+  with Shared = lobby.new(capacity.max_games_still(memory_limit)) {
     has_listened = listener.serve(
       address.host,
       address.port,

@@ -1047,6 +1047,29 @@ test "a game with nobody connected stands still for 10 unbroken minutes, and the
   })
 }
 
+test "each game that stands still closes at its own time, whoever has come back meanwhile"
+    with scenarios {
+  with_server(() => {
+    began = checkpoint()
+    var codes = List<Text>()
+    for at, name in ["Ann", "Bob", "Cat"] {
+      wait_until(began, 1m * at)
+      codes.push(code_in(send(name, "{name}\nstart")))
+      close(name)
+    }
+
+    wait_until(began, 3m)
+    _ = come_back("Ann", codes[0])
+    close("Ann")
+    for (name, closes) in [("Bob", 11m), ("Cat", 12m), ("Ann", 13m)] {
+      wait_until(began, closes - 1s)
+      expect send(name, name).contains("That name is away from a game.")
+      wait_until(began, closes + 1s)
+      arrive([name])
+    }
+  })
+}
+
 test "a game waits for someone who's away when the last other leaves, and closes when they quit"
     with scenarios {
   with_server(() => {

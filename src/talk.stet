@@ -3,6 +3,7 @@ import net
 import shared_state
 import tasks
 import server/listener
+import ./capacity
 import ./card_table { Refused }
 import ./command
 import ./guests { Name, Session }
@@ -15,7 +16,7 @@ const time_to_catch_up = 250ms
 
 pub const options: listener.Options = listener.Options {
   files_per_connection: 0,
-  memory_per_connection: 160 << 10,  // a full outbox, and another that's being sent
+  memory_per_connection: capacity.memory_per_connection,
   shutdown_timeout: 4s,
   limits: tasks.Limits { cpu: :per_slice(10s), memory: 4 << 20 },
 }

@@ -10,6 +10,7 @@ import server/listener { Connection }
 
 fn main() {
   port = settings.port("PORT") else panic("PORT isn't set")
+  check_refusal_to_start(port)
   check_games_go_on(port, 64, players => abandon_games(port, edit players))
   check_games_go_on(port, 96, players => {
     abandon_games(port, edit players)
@@ -21,16 +22,27 @@ fn main() {
   }
 }
 
-fn check_games_go_on<E>(port: net.Port, megabytes: Int, attack: fn(edit List<Client>) fails E) {
+fn server_command(port: net.Port) -> exec.Command {
   program = Env.get("PROGRAM") else panic("PROGRAM isn't set")
-  command = exec.any_program(program, ["--listen", "127.0.0.1:{port}", "--pause", "0s"])
+  exec.any_program(program, ["--listen", "127.0.0.1:{port}", "--pause", "0s"])
+}
+
+fn check_refusal_to_start(port: net.Port) {
+  start = exec.Start { settings: [exec.any_env("STET_MEMORY", "63M")] }
+  result = exec.run(server_command(port), start, timeout: 20s)
+  if result.code() != 1 or not result.error.contains("needs at least 64 MB") {
+    panic("the server didn't refuse to start")
+  }
+}
+
+fn check_games_go_on<E>(port: net.Port, megabytes: Int, attack: fn(edit List<Client>) fails E) {
   start = exec.Start {
     output: :pipe,
     error: :file("log", :truncate),
     settings: [exec.any_env("STET_MEMORY", "{megabytes}M")],
   }
 
-  :started(server) = exec.start(command, start) else panic("the server didn't start")
+  :started(server) = exec.start(server_command(port), start) else panic("the server didn't start")
   if Exec.stream(server, :output)?.next() is none { panic("the server didn't start") }
 
   Log.line("trying {megabytes} MB")
