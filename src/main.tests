@@ -1,5 +1,6 @@
 // These tests run the real main on a simulated network and clock, so a wait takes no time and a
 // race can be repeated.
+import net
 import random
 import tasks
 import server/scenarios { Checkpoint, checkpoint, close, send_sigterm, wait, write_bytes }
@@ -1416,5 +1417,82 @@ test "a stranger who talks between comings and goings can't get the host cut off
     text = receive("Ann")
     expect text.count("too much coming and going") == 1 and text.count(missing_talk) == 1
     expect send("Ann", "look").starts_with("At the table: Ann (1 of 3 seats).")
+  })
+}
+
+const full_line: Text = "say {"x".repeat(252)}\n"
+const too_much_talk = "Too much talk. Wait a moment, and say it again.\n"
+
+fn full_lines_from(name: Str, count: Size) -> Text {
+  "{name} says: {"x".repeat(252)}\n".repeat(count)
+}
+
+// Seats Ann and then Bob, and returns Bob's socket, so that a test can choose how fast he reads.
+fn seat_slow_bob() -> net.Conn {
+  _ = send("Ann", "Ann\nopen 3")
+  socket = net.connect("127.0.0.1", 8090) catch _ { panic("the server is listening") }
+  _ = Net.write(socket, "Bob\njoin Ann\n")
+  _ = read_until("Ann", "Bob sits down.")
+  socket
+}
+
+// Reads this many bytes every 50 ms, until `text` has come.
+fn read_slowly(socket: net.Conn, size: Int, text: Str) -> Text {
+  var received = List<u8>()
+  while not received.contains(text) {
+    _ = tasks.sleep(50ms)
+    expect Net.read(socket, edit received, size) is :ok(_)
+  }
+
+  received.utf8_lossy()
+}
+
+test "a long paste and a slow listener delay neither the speaker's card nor the news of her miss"
+    with scenarios {
+  with_server(() => {
+    bob = seat_slow_bob()
+    began = checkpoint()
+    card = offered(send("Ann", "start"))[0]
+    is_late = each(false, true)
+    wait_until(began, 80s)
+    (_, heard) = tasks.all(
+      () => {
+        reply = send_part("Ann", full_line.repeat(500))
+        wait_until(began, 81s)
+        if is_late {
+          expect_miss_at("Ann", began, 90s)
+          wait_until(began, 91s)
+        }
+
+        expect send_part("Ann", "{card}\n")
+          .starts_with(if is_late { "Too late." } else { "Ann plays {card}." })
+        expect reply == full_lines_from("Ann", 10) + too_much_talk.repeat(490)
+      },
+      () => read_slowly(bob, 512, "Your turn."),
+    )
+    expect heard.contains(full_lines_from("Ann", 10)) and heard.count("Ann says") == 10
+  })
+}
+
+test "an endless flood doesn't keep a slow reader from their prompt" with scenarios {
+  with_server(() => {
+    bob = seat_slow_bob()
+    _ = send("Cat", "Cat\njoin Ann")
+    began = checkpoint()
+    card = offered(send("Ann", "start"))[0]
+    _ = tasks.all(
+      () => {
+        expect not read_slowly(bob, 50, "Your turn.").contains(" is cut off")
+        expect checkpoint().at - began.at < 10_000
+      },
+      () => {
+        for _ in 0..100 { _ = send_part("Cat", full_line.repeat(100)) }
+      },
+      () => {
+        _ = tasks.sleep(4.9s)
+        _ = send("Ann", card)
+      },
+    )
+    expect send("Cat", "look").starts_with("Round 1 of 3.")
   })
 }
