@@ -26,6 +26,8 @@ fn Lobby.session(self, name: Str) -> Session { Session { name, id: @guests.sessi
 
 fn is_connected(name: Str) -> Bool { shared_state.read(Shared, lobby => lobby.guests.has(name)) }
 
+fn table_of(name: Str) -> Int? { shared_state.read(Shared, lobby => lobby.table_of(name)) }
+
 fn hang_up(name: Str) {
   if not is_connected(name) { return }
   shared_state.change(Shared, (lobby, tx) => lobby.depart(edit tx, lobby.session(name)))
@@ -161,6 +163,53 @@ test "wherever guests have got to, what one says reaches just those connected at
       lobby => lobby.table_of(speaker.name) is some(id) and lobby.table_of(guest.name) == id,
     )
     expect take_text(guest.name) == if is_at_table { "{speaker.name} says: hi\n" } else { "" }
+  }
+}
+
+// A plain model of an allowance of talk, as the time by which all of it will have been regained.
+type Allowance { lines: Int, regain: Duration, full_at: MonotonicTime }
+
+fn Allowance.has_line(self) -> Bool { @full_at - Clock.monotonic() <= @regain * (@lines - 1) }
+
+fn Allowance.use_line(edit self) { @full_at = max(@full_at, Clock.monotonic()) + @regain }
+
+test "whoever talks, comes and goes, just the lines within both allowances are said" (seed: u32)
+    with Shared = new(10_000) {
+  var rng = random.new(seed), speakers = Map<Text, Allowance>(), tables = Map<Int, Allowance>()
+  for _ in 0..100 {
+    if rng.below(8) == 0 {
+      _ = tasks.sleep(rng.choice([1ms, 399ms, 400ms, 1999ms, 2s, 21s]) else panic("there are pauses"))
+    }
+
+    guest = Guest.all[rng.below(4)]
+    match rng.below(40) {
+      0 => take_step(:start(guest))
+      1..=9 => take_step(:leave(guest))
+      10..=29 => take_step(:hang_up(guest))
+      else => {}
+    }
+
+    // Whoever takes a name that's free is a new speaker.
+    speakers.retain((name, _) => is_connected(name) or table_of(name) is not none)
+    take_step(:come_back(guest))
+    for friend in Guest.all { take_step(:join(guest, friend)) }
+    take_step(:open(guest, 4))
+    if not is_connected(guest.name) { continue }  // They came back less than 5 seconds ago.
+
+    id = table_of(guest.name) else panic("they opened a table if they found none")
+    full_at = Clock.monotonic()
+    edit own = speakers.get_or_insert(guest.name, Allowance { lines: 10, regain: 2s, full_at })
+    edit joint = tables.get_or_insert(id, Allowance { lines: 50, regain: 400ms, full_at })
+    for _ in 0..rng.below(14) {
+      expect refusal(guest.name, :say("")) == "Say what?"
+      if own.has_line() and joint.has_line() {
+        expect refusal(guest.name, :say("hi")) == ""
+        own.use_line()
+        joint.use_line()
+      } else {
+        expect refusal(guest.name, :say("hi")) == "Too much talk. Wait a moment, and say it again."
+      }
+    }
   }
 }
 

@@ -59,6 +59,10 @@ pub fn handle_connection(edit connection: listener.Connection) {
 }
 
 fn run_line(session: Session, line: Str) {
+  // No command waits, whether for a time, a task or a socket, so no reader can hold one up.
+  claim never uses tasks except [shared_state.change, shared_state.read, Shared]
+  claim never uses network except [Net.unacked_bytes]
+
   order =
     command.parse(line) else return reply(session, "That isn't a command. Type help for a list.")
   if order is :say(text) { let_listeners_catch_up(session.name, text) }
