@@ -1,10 +1,6 @@
 # Notes
 
 ## Open questions about the spec
-- Should there be a limit on how fast one may talk? The ticket gives none, and says that everyone gets
-  each line. But a flood would then get a slow reader cut off, against rules 7 and 9, so talk is left
-  out for someone who is far behind with it. A flood can still scroll a prompt off the screen, and a
-  slow reader still has to get through what their own machine has taken in before they see their turn.
 - May I say my own code? The ticket allows any plain text, but rule 10 says that nobody else is ever
   sent it, so that's refused.
 - Should `back` and a code, with no space between, be refused as a name? That's 16 characters, and isn't
@@ -30,6 +26,7 @@
 13. What I say reaches only my own table, as one line under my own name.
 14. Talking plays no card, and changes no hand, score, miss or turn's clock.
 15. Nobody can stop my game or get me cut off by using up the server's memory.
+16. However slowly others read, my commands and my game's messages never wait for them.
 
 ## Other rules
 - The spec leaves open the suits, off-suit winners, swings, tangles and scores. The owner has settled
@@ -48,12 +45,12 @@
   become U+FFFD.
 - Only the speaker is told of a refused `say`. The first of these that applies is the reason: they're at
   no table, there's no TEXT (`Say what?`), it has a character in U+0000 to U+001F or U+007F to U+009F,
-  even a tab at either end (`Say that in plain text.`), or it has their own working code, in any case
-  (`Keep your code to yourself.`).
+  even a tab at either end (`Say that in plain text.`), it has their own working code, in any case
+  (`Keep your code to yourself.`), or their allowance or the table's has run out.
+- A speaker's allowance lasts for as long as their name is held. Whoever takes a free name has a full one.
 - Others' talk is left out for a guest while 16 KB of it has yet to reach their machine, or 16 KB of
   anything is waiting in their outbox. For each gap they're told `You're too far behind to hear all
-  that's said.` The speaker and the others still get the line. A line that would start a gap first waits
-  up to 250 ms for that guest to catch up, and so do the speaker's later commands.
+  that's said.` The speaker and the others still get the line.
 - The host is whoever has sat there longest, and only the host starts a game, even at a full table.
 - People play in the order in which they sat down, and then the computers. The host leads the first
   round, and the next seat leads each later one.

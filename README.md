@@ -33,6 +33,11 @@ Everyone who is connected at your table gets that line, and so do you. Someone w
 down later, isn't told what they missed. Talking doesn't stop the clock. A line with your own code in it
 is refused, since anyone who read it could take your seat.
 
+You have an allowance of 10 lines, and regain one every 2 seconds. Neither `leave` nor coming back by your
+code refills it. Your table has 50, and regains one every 0.4 seconds. A line uses one of each, and if
+either has none, you alone are told `Too much talk. Wait a moment, and say it again.` A refused line uses
+nothing. You never wait for a listener.
+
 Nobody can get you cut off by talking. If you fall 16 KB behind with what's said, you're told so, and
 miss talk until you catch up. You're still sent all of your game.
 
@@ -138,9 +143,9 @@ when the server gets to it, and nothing proves that this is soon after you sent 
   are only tested. If 64 KB is waiting for you, the rest is dropped and you're disconnected.
 
 **Talking**
-- `say` itself plays no card, and changes no hand, score, miss or turn's clock. But the proof leaves out
-  its wait for slow listeners. After a very long paste, that can delay your next card and your own
-  messages enough to cost you a turn (see REVIEWS.md).
+- `say` plays no card, and changes no hand, score, miss or turn's clock. Carrying out a command never
+  waits, for a listener or anything else.
+- A line is said only if it was charged to you and your table, and one that's refused uses nothing.
 - What you say is put under your own name, has no control character, and is passed to you and to each
   person found connected at your table, and to nobody else. Finding them is only tested, and so is that
   plain text is accepted. Nobody else is told of a line that's refused.
@@ -165,6 +170,7 @@ when the server gets to it, and nothing proves that this is soon after you sent 
   that no part of an overlong line is run.
 - That a guest who repeats commands can't get another cut off, flood them with anything but talk, or
   leave work piling up in the lobby.
+- The sizes of the allowances for talk, how fast they're regained, and that nothing else refills them.
 - That you can't say your own code, and that a guest who keeps up hears all of a flood of talk.
 - That the server keeps a game moving when someone leaves, goes silent or stops reading, and races for
   a name, a seat or the last moment of a turn.

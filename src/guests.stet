@@ -1,5 +1,5 @@
 // The people who are connected, and what each has yet to be sent. Only a guest's own task writes to
-// their socket, so one who reads slowly delays nobody else, apart from a moment's wait to talk.
+// their socket, so one who reads slowly delays nobody else.
 import net
 import rate_limit { Bucket, BucketLimit }
 import shared_state { Table, Tx, Visitor }
@@ -15,7 +15,7 @@ const news_limit = BucketLimit { n: 1, per: 5s, burst: 20 }
 pub const too_much_news =
   "There's too much coming and going to announce. Type look to see who's here."
 
-// Others can talk at any rate, so a guest misses what would put them further behind than this. It's
+// Others can talk for ever, so a guest misses what would put them further behind than this. It's
 // too little to fill a socket. Their task reads no card while it waits to send, and a slow reader
 // whose socket is full looks like one who has stopped.
 const max_talk_waiting = 16 << 10
@@ -149,22 +149,13 @@ fn Guest.hear(edit self, line: Str) {
   }
 
   if @outbox.is_last { return }
-  has_room = @has_room_for(line)
+  has_room = max(@talk_waiting, @outbox.text.size) + line.size < max_talk_waiting
   if not has_room and @is_missing_talk { return }
 
   @is_missing_talk = not has_room
   text: Text = if has_room { "{line}\n" } else { too_much_talk }
   @outbox.text.add(text)
   @talk_waiting += text.size
-}
-
-fn Guest.has_room_for(self, line: Str) -> Bool {
-  max(@talk_waiting, @outbox.text.size) + line.size < max_talk_waiting
-}
-
-pub fn Guests.would_start_missing(self, name: Str, line: Str) -> Bool {
-  guest = @by_session.at(@session_id(name))
-  not guest.is_missing_talk and not guest.has_room_for(line)
 }
 
 // Notes that all but `in_socket` bytes of what a guest was sent have reached their machine.

@@ -2,6 +2,7 @@
 // state stays as it was and the other connections carry on.
 import shared_state { KeyQueue, SharedState, Table, Tx, Visitor }
 import tasks
+import ./allowances { Allowances }
 import ./board { SeatCount }
 import ./card_table { CardTable, Refused }
 import ./codes { Codes }
@@ -29,6 +30,7 @@ pub type Lobby {
   set_aside: KeyQueue<Int> = KeyQueue(),  // those that the timekeeper has put down, oldest first
   max_games_still: Int,
   codes: Codes = Codes(),  // one for each person in a game
+  allowances: Allowances = Allowances(),
   next_table: Int = 1,
 }
 
@@ -40,6 +42,7 @@ fn Lobby.visit_tables(edit self, edit visitor: Visitor) {
   @still.visit(edit visitor)
   @set_aside.visit(edit visitor)
   @codes.visit(edit visitor)
+  @allowances.visit(edit visitor)
 }
 
 pub fn new(max_games_still: Int) -> SharedState<Lobby> {
@@ -103,6 +106,7 @@ pub fn Lobby.depart(edit self, edit tx: Tx, session: Session) {
   }
 
   @guests.remove(session)
+  @forget_if_free(session.name)
 }
 
 pub fn Lobby.run(edit self, edit tx: Tx, session: Session, order: Command) fails Refused {
@@ -118,7 +122,9 @@ pub fn Lobby.run(edit self, edit tx: Tx, session: Session, order: Command) fails
 
   // They say what they typed, under their own name, and that changes no table, seat or code.
   claim before Lobby.say(_, _, speaker, text) { speaker == session.name and order == :say(text) }
-  claim if order is :say(_) { identical(self, Lobby { ..old self, guests: @guests }) }
+  claim if order is :say(_) {
+    identical(self, Lobby { ..old self, guests: @guests, allowances: @allowances })
+  }
 
   // Whether a card is too late is judged by the real time.
   claim before CardTable.play(_, _, _, at) { last Clock.monotonic returned now and at == now }
@@ -270,12 +276,22 @@ fn Lobby.say(edit self, edit tx: Tx, name: Str, text: Str) fails Refused {
   claim if text.is_empty() or text.has_controls() { fails }
   claim if succeeds { Codes.is_given_away(name: name, text: text) returned false }
 
-  _ = @own_table(name)
+  // Each line is paid for by its speaker and their table.
+  claim before Allowances.use_line(_, payer, charged, _) {
+    payer == name and last Lobby.own_table(name: name) returned own and charged == own
+  }
+
+  claim succeeds == (Allowances.use_line returned true)
+
+  id = @own_table(name)
   if text.is_empty() { fail Refused { why: "Say what?" } }
 
   // A control character could start a line that passes for the server's, or redraw a terminal.
   if text.has_controls() { fail Refused { why: "Say that in plain text." } }
   if @codes.is_given_away(name, text) { fail Refused { why: "Keep your code to yourself." } }
+  if not @allowances.use_line(name, id, Clock.monotonic()) {
+    fail Refused { why: "Too much talk. Wait a moment, and say it again." }
+  }
 
   line = words.talk(name, text)
   @guests.tell(edit tx, name, line)
@@ -298,6 +314,12 @@ fn Lobby.leave(edit self, edit tx: Tx, name: Str, id: Int) {
 fn Lobby.unseat(edit self, name: Str) {
   @seating.remove(guests.key(name))
   @codes.revoke(name)
+  @forget_if_free(name)
+}
+
+// A speaker's allowance lasts for as long as their name is held.
+fn Lobby.forget_if_free(edit self, name: Str) {
+  if not @guests.has(name) and @table_of(name) is none { @allowances.forget_speaker(name) }
 }
 
 // Every change to a table goes through here, which delivers its mail and sees to who is left.
@@ -363,4 +385,5 @@ fn Lobby.close(edit self, id: Int) {
   @unwatched.remove(id)
   @still.remove(id)
   @set_aside.remove(id)
+  @allowances.forget_table(id)
 }

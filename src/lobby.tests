@@ -135,11 +135,12 @@ test "whatever guests do, each sits where the lobby thinks, and nothing outlasts
       set_aside,
       max_games_still: _,
       codes: issued,
+      allowances: kept,
       next_table: _,
     } = lobby
 
     expect tables.is_empty() and seating.is_empty() and unwatched.is_empty() and still.is_empty()
-    expect set_aside.is_empty() and codes.are_held_by(issued, [])
+    expect set_aside.is_empty() and codes.are_held_by(issued, []) and allowances.are_forgotten(kept)
   })
 }
 
@@ -151,8 +152,8 @@ test "wherever guests have got to, what one says reaches just those connected at
   attempt(:ann, :open(3))
   attempt(:bob, :join("ann"))
   for step in steps { take_step(step) }
+  _ = tasks.sleep(5s)  // They can then come back, and have a line to say.
   _ = connect(speaker.name)
-  if not is_connected(speaker.name) { return }  // They came back less than 5 seconds ago.
 
   connected = Guest.all.filter(guest => is_connected(guest.name))
   for guest in connected { _ = take_text(guest.name) }
@@ -178,7 +179,9 @@ test "whoever talks, comes and goes, just the lines within both allowances are s
   var rng = random.new(seed), speakers = Map<Text, Allowance>(), tables = Map<Int, Allowance>()
   for _ in 0..100 {
     if rng.below(8) == 0 {
-      _ = tasks.sleep(rng.choice([1ms, 399ms, 400ms, 1999ms, 2s, 21s]) else panic("there are pauses"))
+      _ = tasks.sleep(
+        rng.choice([1ms, 399ms, 400ms, 1999ms, 2s, 21s]) else panic("there are pauses")
+      )
     }
 
     guest = Guest.all[rng.below(4)]

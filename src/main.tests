@@ -1240,6 +1240,7 @@ test "any character can be said but a control, and broken UTF-8 isn't passed on"
     gather()
     for byte in 0..=255 {
       if byte == '\n' { continue }
+      wait(2s)
       text = "a{Char(u8(byte))}z"
       is_control = byte <= 0x1f or 0x7f <= byte <= 0x9f
       expect send("Bob", "say {text}") == if is_control { not_plain } else { "Bob says: {text}\n" }
@@ -1306,12 +1307,12 @@ test "when several talk at once, they all hear every line, in one order" with sc
     names: List<Str> = ["Ann", "Bob", "Cat"]
     start_game(3, names)
     for name in names { _ = receive(name) }
-    lines = List.filled_by(30, number => "say {number}").join("\n")
+    lines = List.filled_by(10, number => "say {number}").join("\n")
     heard = simulate(only: [], () => tasks.map(names, name => send(name, lines)))
-    expect heard.all(text => text == heard[0]) and heard[0].lines().size == 90
+    expect heard.all(text => text == heard[0]) and heard[0].lines().size == 30
     for name in names {
       expect heard[0].lines().filter_map(line => line.strip_prefix("{name} says: ")?.to_int())
-        == List.filled_by(30, number => number)
+        == List.filled_by(10, number => number)
     }
   })
 }
@@ -1333,17 +1334,62 @@ test "nobody is sent a code that its owner says, while it works" with scenarios 
 
 const missing_talk = "You're too far behind to hear all that's said.\n"
 
-// The guest says this many of the longest lines at once, and is sent each hundred within 300 ms.
+const full_line: Text = "say {"x".repeat(252)}\n"
+const too_much_talk = "Too much talk. Wait a moment, and say it again.\n"
+
+fn full_lines_from(name: Str, count: Size) -> Text {
+  "{name} says: {"x".repeat(252)}\n".repeat(count)
+}
+
+// The guest says this many of the longest lines, as fast as they're allowed to.
 fn flood(name: Str, count: Int) {
-  for _ in 0..count / 100 {
-    reply = scenarios.write_bytes_until(
-      name,
-      "say {"x".repeat(252)}\n".repeat(100),
-      300ms,
-      so_far => so_far.bytes().utf8_lossy().count("{name} says: x") == 100,
-    )
-    expect reply.bytes().utf8_lossy().count("{name} says: x") == 100
+  for _ in 0..count / 10 {
+    expect send_part(name, full_line.repeat(10)) == full_lines_from(name, 10)
+    wait(20s)
   }
+}
+
+test "a speaker has 10 lines and regains one each 2 seconds, even if they come back"
+    with scenarios {
+  with_server(() => {
+    start_game(3, ["Ann", "Bob"])
+    code = code_in(receive("Ann"))
+    _ = receive("Bob")
+    began = checkpoint()
+    ten = List.filled_by(10, at => "Ann says: {at + 1}\n").join("")
+    expect send("Ann", List.filled_by(12, at => "say {at + 1}").join("\n"))
+      == ten + too_much_talk.repeat(2)
+    expect receive("Bob") == ten
+    expect send("Ann", "say\nsay \u{1b}\nsay {code}")
+      == "Say what?\n{not_plain}Keep your code to yourself.\n"
+
+    close("Ann")
+    _ = come_back("Ann", code)
+    _ = receive("Bob")
+    wait_until(began, 3s)
+    expect send("Ann", "say 13\nsay 14") == "Ann says: 13\n{too_much_talk}"
+    expect receive("Bob") == "Ann says: 13\n"
+    flood("Bob", 10)
+  })
+}
+
+test "a table has 50 lines and regains one each 0.4 seconds, under however many names"
+    with scenarios {
+  with_server(() => {
+    names: List<Str> = ["Mal1", "Mal2", "Mal3", "Mal4", "Mal5", "Mal6"]
+    arrive(names)
+    _ = send("Ann", "Ann\nopen 3")
+    began = checkpoint()
+    replies = tasks.map_index(6, at => {
+      _ = tasks.sleep(10ms * at)
+      send(names[at], "join Ann\n{full_line.repeat(10)}quit")
+    })
+
+    expect replies.map(reply => reply.count(too_much_talk)) == [0, 0, 0, 0, 0, 10]
+    expect receive("Ann").count(" says: ") == 50
+    wait_until(began, 1s)
+    expect send("Ann", "say 1\nsay 2\nsay 3") == "Ann says: 1\nAnn says: 2\n{too_much_talk}"
+  })
 }
 
 test "a guest who keeps up hears all of a flood" with scenarios {
@@ -1351,44 +1397,37 @@ test "a guest who keeps up hears all of a flood" with scenarios {
     gather()
     (_, heard) = tasks.all(
       () => {
-        flood("Bob", 1000)
+        flood("Bob", 800)
         _ = send("Bob", "say done")
       },
       () => read_until("Ann", "done"),
     )
-    expect heard == "Bob says: {"x".repeat(252)}\n".repeat(1000) + "Bob says: done\n"
+    expect heard == full_lines_from("Bob", 800) + "Bob says: done\n"
   })
 }
 
-test "a guest who falls behind for only a moment misses nothing" with scenarios {
+test "a guest who is less than 16 KB behind misses nothing" with scenarios {
   with_server(() => {
     gather()
-    flood("Bob", 100)
-    (_, heard) = tasks.all(
-      () => send("Bob", "say {"x".repeat(252)}\n".repeat(200) + "say done"),
-      () => {
-        _ = tasks.sleep(200ms)
-        read_until("Ann", "done")
-      },
-    )
-    expect heard == "Bob says: {"x".repeat(252)}\n".repeat(300) + "Bob says: done\n"
+    flood("Bob", 180)  // That's 46 KB, and a simulated machine takes 32.
+    expect receive("Ann") == full_lines_from("Bob", 180)
   })
 }
 
 test "a guest who is behind with a flood misses only talk, and hears again once they catch up"
     with scenarios {
   with_known_deal(() => {
-    start_game(3, ["Ann", "Bob", "Cat"])
-    for name in ["Ann", "Bob", "Cat"] { _ = receive(name) }
-    flood("Ann", 1000)
-    _ = send("Ann", "S3")
-    flood("Ann", 1000)
+    gather()
+    flood("Ann", 600)
     wait(70s)  // Bob would be cut off by now if the server were waiting to send.
+    _ = send("Ann", "start\nS3")
+    flood("Ann", 10)
 
     (talk, rest) = receive("Bob").cut_text(missing_talk)
-    expect talk == "Ann says: {"x".repeat(252)}\n".repeat(talk.lines().size)
+    expect talk == full_lines_from("Ann", talk.lines().size)
     game = rest else panic("Bob wasn't told of the gap")
-    expect game.starts_with("Ann plays S3.") and game.ends_with("Your turn. Follow with a gale.\n")
+    expect game.starts_with("The hooks are lowered.") and game.contains("Ann plays S3.")
+    expect game.ends_with("Your turn. Follow with a gale.\n")
     _ = send("Ann", "say sorry")
     expect receive("Bob") == "Ann says: sorry\n"
     expect send("Bob", "W3").starts_with("Bob plays W3.")
@@ -1415,16 +1454,10 @@ test "a stranger who talks between comings and goings can't get the host cut off
 
     _ = receive("Mal")
     text = receive("Ann")
-    expect text.count("too much coming and going") == 1 and text.count(missing_talk) == 1
+    expect text.count("too much coming and going") == 1
+    expect text.count("Mal says: x\n") == 11  // That took just over 2 seconds.
     expect send("Ann", "look").starts_with("At the table: Ann (1 of 3 seats).")
   })
-}
-
-const full_line: Text = "say {"x".repeat(252)}\n"
-const too_much_talk = "Too much talk. Wait a moment, and say it again.\n"
-
-fn full_lines_from(name: Str, count: Size) -> Text {
-  "{name} says: {"x".repeat(252)}\n".repeat(count)
 }
 
 // Seats Ann and then Bob, and returns Bob's socket, so that a test can choose how fast he reads.

@@ -9,10 +9,6 @@ import ./command
 import ./guests { Name, Session }
 import ./line_reader { LineReader, max_line_size }
 import ./lobby { Shared }
-import ./words
-
-// This covers the time that a quick reader's machine may take to acknowledge what it has been sent.
-const time_to_catch_up = 250ms
 
 pub const options: listener.Options = listener.Options {
   files_per_connection: 0,
@@ -65,27 +61,13 @@ fn run_line(session: Session, line: Str) {
 
   order =
     command.parse(line) else return reply(session, "That isn't a command. Type help for a list.")
-  if order is :say(text) { let_listeners_catch_up(session.name, text) }
+  if order is :say(_) {
+    listeners = shared_state.read(Shared, lobby => lobby.listeners(session.name))
+    for name in listeners { measure_backlog(name) }
+  }
+
   shared_state.change(Shared, (lobby, tx) => lobby.run(edit tx, session, order)) catch refused {
     reply(session, refused.why)
-  }
-}
-
-// Without this, a burst of talk would leave even a quick reader behind. Nobody waits for a listener
-// who is already missing talk.
-fn let_listeners_catch_up(speaker: Str, text: Str) {
-  line = words.talk(speaker, text)
-  deadline = Clock.monotonic() + time_to_catch_up
-  var pause = 0s  // Even this lets their tasks send what they have.
-  while tasks.sleep(pause) is :woke {
-    listeners = shared_state.read(Shared, lobby => lobby.listeners(speaker))
-    for name in listeners { measure_backlog(name) }
-    is_anyone_behind = shared_state.read(
-      Shared,
-      lobby => listeners.any(name => lobby.guests.would_start_missing(name, line)),
-    )
-    if not is_anyone_behind or Clock.monotonic() >= deadline { return }
-    pause = 10ms
   }
 }
 

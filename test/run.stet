@@ -41,7 +41,7 @@ fn main() {
   )
 }
 
-// Cat says 10 MB, which is more than a socket holds. Ann reads none of it until it's over.
+// Cat tries to say 10 MB, which is more than a socket holds. Ann reads none of it until it's over.
 fn check_flood_of_talk(port: net.Port) {
   (for_ann, for_cat) = (net.connect("127.0.0.1", port), net.connect("127.0.0.1", port))
   var ann = listener.wrap_outgoing(for_ann.id(), 60s)
@@ -51,15 +51,16 @@ fn check_flood_of_talk(port: net.Port) {
   cat.send("Cat\njoin Ann\n")
   read_until(edit cat, "Cat sits down.")
   for _ in 0..400 {
-    cat.send("{"say {"x".repeat(252)}\n".repeat(100)}say more\n")
-    read_until(edit cat, "Cat says: more")
+    cat.send("{"say {"x".repeat(252)}\n".repeat(100)}look\n")
+    read_until(edit cat, "Too much talk.")
+    read_until(edit cat, "At the table:")
   }
 
   // Her command is run though she's still not reading, and she's sent what comes of it.
   ann.send("start\n")
   ann.flush()
   read_until(edit cat, "Waiting for Ann...")
-  read_until(edit ann, "You're too far behind to hear")
+  read_until(edit ann, "Cat says: x")
   read_until(edit ann, "Your turn.")
   ann.send("quit\n")
   read_until(edit ann, "Fair winds!")
