@@ -1529,3 +1529,46 @@ test "an endless flood doesn't keep a slow reader from their prompt" with scenar
     expect send("Cat", "look").starts_with("Round 1 of 3.")
   })
 }
+
+// A simulated machine takes 32 KB that its guest hasn't read. Asking for more makes it take nothing
+// further, just as if its link were dead, until they read.
+const fill_machine: Text = "rules\n".repeat(30)
+
+// Ann's link is dead from the start of her game with Bob. Returns her socket, and when that was.
+fn start_on_dead_link() -> (net.Conn, Checkpoint) {
+  ann = net.connect("127.0.0.1", 8090) catch _ { panic("the server is listening") }
+  _ = Net.write(ann, "Ann\nopen 3\n{fill_machine}")
+  wait(1s)
+  _ = send("Bob", "Bob\njoin Ann")
+  wait(5m)
+  expect receive("Bob") == ""  // Between games, that doesn't unseat her.
+  began = checkpoint()
+  _ = Net.write(ann, "start\n")
+  expect receive("Bob").ends_with("Waiting for Ann...\n")
+  (ann, began)
+}
+
+test "a player whose link is dead is away after 60 seconds, with no miss, and can come back"
+    with scenarios {
+  // Her code never reaches her, but a known deal always has the same one.
+  var code = ""
+  with_known_deal(() => { code = code_in(send("Ann", "Ann\nstart")) })
+  with_known_deal(() => {
+    (ann, began) = start_on_dead_link()
+    expect read_until("Bob", "Your turn.").starts_with("{cut_off("Ann")}Ann plays ")
+    expect 60_000 < checkpoint().at - began.at <= 65_000
+    expect Net.write(ann, "look\n") is :closed
+    expect send("second", "back {code}").contains("Welcome back, Ann.")
+  })
+}
+
+test "a player whose link recovers stays connected, and has their full turn" with scenarios {
+  with_server(() => {
+    (ann, began) = start_on_dead_link()
+    wait_until(began, each(1s, 20s, 59s))
+    _ = read_slowly(ann, 64 << 10, "Your turn.")
+    expect read_until("Bob", "Your turn.").starts_with("Ann is out of time")
+    expect 90_000 <= checkpoint().at - began.at < 91_000
+    _ = read_slowly(ann, 64 << 10, "Ann is out of time")
+  })
+}
