@@ -1572,3 +1572,36 @@ test "a player whose link recovers stays connected, and has their full turn" wit
     _ = read_slowly(ann, 64 << 10, "Ann is out of time")
   })
 }
+
+test "whoever causes text, and when, a player is cut off 60 to 65 seconds after they last take any" (
+  seed: u32,
+) with scenarios {
+  var rng = random.new(seed)
+  with_server(() => {
+    bob = seat_slow_bob()
+    _ = Net.write(bob, fill_machine)
+    wait(10s)
+    var last_taken = checkpoint()
+    _ = send("Ann", "start")
+    for _ in 0..12 {
+      pause = rng.choice([0s, 300ms, 1s, 7s, 25s, 59s]) else panic("there are pauses")
+      if checkpoint().at - last_taken.at + pause.ms() > 59_500 { break }
+      wait(pause)
+      match rng.below(5) {
+        0 => _ = write_bytes("Ann", "say hello?\n", 0s)
+        1 => _ = Net.write(bob, "look\n")
+        2 => _ = Net.write(bob, fill_machine)  // This fills the server's socket too.
+        else => {
+          var received = List<u8>()
+          expect Net.read(bob, edit received, 1 + rng.below(300)) is :ok(_)
+          last_taken = checkpoint()
+        }
+      }
+    }
+
+    wait_until(last_taken, 59.8s)
+    expect not receive("Ann").contains(cut_off("Bob"))
+    _ = read_until("Ann", cut_off("Bob"))
+    expect checkpoint().at - last_taken.at <= 65_000
+  })
+}
