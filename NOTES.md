@@ -82,6 +82,9 @@
   README.md gives. A table with nobody connected or away closes at once.
 - A guest is disconnected after 60 silent seconds before giving a name, after 30 silent minutes once
   they have one, or when 64 KB of text is waiting for them or they've stopped reading for 60 seconds.
+- During a game, a guest has stopped reading if their machine takes none of the text that's waiting,
+  counted from the start of the game at the earliest. Between games, that only counts once their socket
+  is full.
 - A line may have 256 bytes. No part of a longer one is run, and when it ends its sender is told `That
   line is too long.` once. If it's meant as a name, it ends the connection.
 - A shutdown ends every game at once, and doesn't wait for a half-typed command of any length.

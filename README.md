@@ -47,6 +47,9 @@ As a game starts, you're privately given a code. If your connection drops, conne
 most once in 5 seconds. Meanwhile a computer plays your cards, and your name stays yours. The code lasts
 until the game ends, or until you type `leave` or `quit`, which give up your seat for good.
 
+If your link dies without a word during a game, that counts as a drop too. You're cut off once text has
+been waiting for you and your machine has taken none of it for 60 seconds. Typing nothing doesn't do that.
+
 If nobody at the table is connected, the game stands still. After 10 unbroken minutes of that, the
 table closes and its names are free. At most 10,000 games stand still at once, or fewer with little
 memory, and a table that would exceed that closes at once. One caller can use up all of that room, since
@@ -174,6 +177,7 @@ when the server gets to it, and nothing proves that this is soon after you sent 
 - That you can't say your own code, and that a guest who keeps up hears all of a flood of talk.
 - That the server keeps a game moving when someone leaves, goes silent or stops reading, and races for
   a name, a seat or the last moment of a turn.
+- That a player whose machine takes no text is away after 60 to 65 seconds, and no sooner.
 - That codes are random, when they expire, the 5 seconds between returns, and that a replaced connection
   is sent nothing after its goodbye. Drawn drops and returns are checked against a plain model of the
   clock and the messages.

@@ -13,21 +13,20 @@ pub type LineReader { start: List<u8> = [], last_input: MonotonicTime }
 
 pub fn LineReader.new() -> LineReader { LineReader { last_input: Clock.monotonic() } }
 
-// Waits until input arrives or `has_output` is true, which is asked whenever `doorbell` is woken.
-// Returns none unless that ends a line.
+// Waits up to `patience`, until input arrives or `has_output` is true, which is asked whenever
+// `doorbell` is woken. Returns none unless that ends a line.
 pub fn LineReader.next(
   edit self,
   edit connection: Connection,
+  patience: Duration,
   doorbell: tasks.Notify,
   has_output: concurrent nonblocking fn() -> Bool,
 ) -> Line? fails EndReason {
   connection.mark_idle()
-  match connection.wait_for_input_or(
-    doorbell,
-    @last_input + idle_timeout - Clock.monotonic(),
-    has_output,
-  ) {
+  silence_left = @last_input + idle_timeout - Clock.monotonic()
+  match connection.wait_for_input_or(doorbell, min(patience, silence_left), has_output) {
     :condition_met => return none
+    :timed_out if patience < silence_left => return none
     :timed_out => fail :idle
     :input => @last_input = Clock.monotonic()
   }

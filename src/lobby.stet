@@ -176,6 +176,12 @@ pub fn Lobby.listeners(self, name: Str) -> List<Text> {
   @tables.at(@table_of(name) else return []).seats.people().filter(person => person != name)
 }
 
+pub fn Lobby.is_playing(self, session: Session) -> Bool {
+  @guests.is_current(session)
+    and @table_of(session.name) is some(id)
+    and @tables.at(id).is_playing()
+}
+
 pub fn Lobby.next_unwatched(edit self) -> Int? { @unwatched.pop_front() }
 
 // Returns true if the table stands still. It then needs no watching until someone comes back.

@@ -8,11 +8,13 @@ import ./card_table { Refused }
 import ./command
 import ./guests { Name, Session }
 import ./line_reader { LineReader, max_line_size }
+import ./line_writer { LineWriter, max_time_stalled }
 import ./lobby { Shared }
 
 pub const options: listener.Options = listener.Options {
   files_per_connection: 0,
   memory_per_connection: capacity.memory_per_connection,
+  write_timeout: max_time_stalled,
   shutdown_timeout: 4s,
   limits: tasks.Limits { cpu: :per_slice(10s), memory: 4 << 20 },
 }
@@ -35,14 +37,19 @@ pub fn handle_connection(edit connection: listener.Connection) {
     (lobby, _) => lobby.guests.set_socket(visit.session.id, connection.socket),
   )
 
-  var reader = LineReader()
+  var reader = LineReader(), writer = LineWriter()
   loop {
     outbox = shared_state.change(Shared, (lobby, _) => lobby.guests.take_outbox(visit.session.id))
-    connection.send(outbox.text)
+    writer.send(
+      edit connection,
+      outbox.text,
+      () => shared_state.read(Shared, lobby => lobby.is_playing(visit.session)),
+    )
     if outbox.is_last { return }
 
     line = reader.next(
       edit connection,
+      writer.time_to_check(),
       guests.doorbell(visit.session.id),
       () => shared_state.read(Shared, lobby => lobby.guests.has_output(visit.session.id)),
     ) else continue
