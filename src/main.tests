@@ -1605,3 +1605,28 @@ test "whoever causes text, and when, a player is cut off 60 to 65 seconds after 
     expect checkpoint().at - last_taken.at <= 65_000
   })
 }
+
+const keep_code = "Keep your code to yourself.\n"
+
+test "a code can't be part of a name, or be said under any name, until its game is over"
+    with scenarios {
+  with_server(() => {
+    gather()
+    code = code_in(send("Ann", "start"))
+    close("Ann")
+    slips: List<Text> = ["back{code}", "{code.lower_ascii()}x"]
+    _ = receive("Ann")
+    for slip in slips { expect send("Ann", slip) == type_back }
+    _ = send("Ann", "Ann2\njoin Dan")
+    _ = receive("Dan")
+    expect send("Ann", "say try {code}") == keep_code
+    expect receive("Dan") == ""
+    card = offered(read_until("Bob", "Your turn."))[0]
+    expect send("Bob", "say try {code}") == keep_code
+
+    _ = write_bytes("Bob", "{card}\n", 0s)
+    _ = play_to_end("Bob")
+    expect send("Ann", "say try {code}") == "Ann2 says: try {code}\n"
+    for slip in slips { arrive([slip]) }
+  })
+}
