@@ -167,6 +167,42 @@ test "wherever guests have got to, what one says reaches just those connected at
   }
 }
 
+// Puts the code, in mixed case, anywhere among other letters and digits, or parts of itself.
+fn bury(code: Str, size: Int, edit rng: random.Rng) -> Text {
+  filler = rng.choice(["back", "7", code[..11], code[1..]]) else panic("there are fillers")
+  padding = filler.repeat(size)[..size - code.size]
+  at = rng.choice([0, padding.size, rng.below(padding.size + 1)]) else panic("there are places")
+  mixed = code.bytes.map(byte => if rng.below(2) == 0 { byte } else { byte.lower_ascii() })
+  "{padding[..at]}{mixed.utf8_lossy()}{padding[at..]}"
+}
+
+test "wherever guests have got to, nobody's name or talk can have anyone's working code in it" (
+  steps: List<Step>,
+  seed: u32,
+) with Shared = new(10_000) {
+  for guest in Guest.all { arrive(guest.name) }
+  attempt(:ann, :start)
+  for step in steps { take_step(step) }
+  arrive("eve")
+  expect refusal("eve", :open(3)) == ""
+
+  var rng = random.new(seed)
+  for owner in Guest.all {
+    code = shared_state.read(Shared, lobby => codes.code_of(lobby.codes, owner.name)) else continue
+    expect arrive(bury(code, 12 + rng.below(5), edit rng)) fails Refused {
+      why: "To get your seat back, type back and then that code.",
+    }
+
+    text = "{"é ".repeat(rng.below(3))}{bury(code, 12 + rng.below(235), edit rng)}"
+    for speaker in Guest.all.map(guest => guest.name) + ["eve"] {
+      if not is_connected(speaker) or table_of(speaker) is none { continue }
+      expect refusal(speaker, :say(text)) == "Keep your code to yourself."
+    }
+
+    expect refusal("eve", :say("{code[..11]} {code[1..]}")) == ""
+  }
+}
+
 // A plain model of an allowance of talk, as the time by which all of it will have been regained.
 type Allowance { lines: Int, regain: Duration, full_at: MonotonicTime }
 
