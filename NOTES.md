@@ -1,10 +1,7 @@
 # Notes
 
 ## Open questions about the spec
-- May I say my own code? The ticket allows any plain text, but rule 10 says that nobody else is ever
-  sent it, so that's refused.
-- Should `back` and a code, with no space between, be refused as a name? That's 16 characters, and isn't
-  a code typed alone, so it's still a name that others could see.
+None.
 
 ## What must always hold
 1. The trick goes to the card closest around the compass to the final wind, and a tie goes to the
@@ -27,6 +24,7 @@
 14. Talking plays no card, and changes no hand, score, miss or turn's clock.
 15. Nobody can stop my game or get me cut off by using up the server's memory.
 16. However slowly others read, my commands and my game's messages never wait for them.
+17. No name or talk shows anyone a working code, unbroken.
 
 ## Other rules
 - The spec leaves open the suits, off-suit winners, swings, tangles and scores. The owner has settled
@@ -34,8 +32,9 @@
 - A name is 1 to 16 ASCII letters or digits, and is held while its owner is connected or away from a
   game. Case doesn't tell names apart. `back` and `say` are names, and `quit` isn't. There are no
   accounts.
-- A code that still works, typed alone and in any case in place of a name, gets `To get your seat back,
-  type back and then that code.` That changes nothing, and isn't a return.
+- A name that contains anyone's working code, in any case, gets `To get your seat back, type back and
+  then that code.` That changes nothing, and isn't a return. A line that couldn't be a name anyway gets
+  the usual advice on names.
 - Anyone may join a table that has a free seat and no game under way. `tables` lists the oldest 20.
 - Before a game, a guest is told of up to 20 comings and goings at once, and then of one every 5
   seconds. If there are more, they're told to type `look`. Nobody is refused a seat for this. Apart
@@ -45,7 +44,7 @@
   become U+FFFD.
 - Only the speaker is told of a refused `say`. The first of these that applies is the reason: they're at
   no table, there's no TEXT (`Say what?`), it has a character in U+0000 to U+001F or U+007F to U+009F,
-  even a tab at either end (`Say that in plain text.`), it has their own working code, in any case
+  even a tab at either end (`Say that in plain text.`), it has anyone's working code, in any case
   (`Keep your code to yourself.`), or their allowance or the table's has run out.
 - A speaker's allowance lasts for as long as their name is held. Whoever takes a free name has a full one.
 - Others' talk is left out for a guest while 16 KB of it has yet to reach their machine, or 16 KB of

@@ -30,8 +30,9 @@ At a table, during a game or between games, type `say` and a line of plain text 
     Ann says: Wait for Cat!
 
 Everyone who is connected at your table gets that line, and so do you. Someone who is away, or who sits
-down later, isn't told what they missed. Talking doesn't stop the clock. A line with your own code in it
-is refused, since anyone who read it could take your seat.
+down later, isn't told what they missed. Talking doesn't stop the clock. A line with anyone's working code
+in it is refused, and so is such a name, since whoever read it could take that seat. That goes by the
+code's 12 characters in a row, in any case, so a code that's broken up isn't caught.
 
 You have an allowance of 10 lines, and regain one every 2 seconds. Neither `leave` nor coming back by your
 code refills it. Your table has 50, and regains one every 0.4 seconds. A line uses one of each, and if
@@ -136,9 +137,9 @@ when the server gets to it, and nothing proves that this is soon after you sent 
 - A return restarts the clock, unless a connected person was already waiting for someone else to play.
 - While you're connected, nobody's going or coming back shortens your turn. If the others all drop, your
   turn has no limit, and when one returns you get your full time.
-- A name is refused if it's in use or is a working code. A code gets its caller only its owner's seat
-  and `look`. Once a new connection has taken over, the old one can run no command, and its end changes
-  no table. Looking up those names, codes and connections is only tested.
+- A name is refused if it's in use or contains a working code. A code gets its caller only its owner's
+  seat and `look`. Once a new connection has taken over, the old one can run no command, and its end
+  changes no table. Looking up those names, codes and connections is only tested.
 
 **Messages**
 - Every message that a table writes for you is passed on unchanged, apart from news of who comes and
@@ -152,6 +153,8 @@ when the server gets to it, and nothing proves that this is soon after you sent 
 - What you say is put under your own name, has no control character, and is passed to you and to each
   person found connected at your table, and to nobody else. Finding them is only tested, and so is that
   plain text is accepted. Nobody else is told of a line that's refused.
+- Nothing is said that contains a working code, unbroken and in any case. That each player's code is on
+  record and has 12 characters is only tested, for names too.
 - Someone else's line is queued for you if it leaves you less than 16 KB behind, and never takes your
   queue past that size or disturbs what's in it. Measuring how far behind you are is only tested. So is
   that you get one notice for each gap, and that a flood can't get you cut off.
@@ -174,7 +177,7 @@ when the server gets to it, and nothing proves that this is soon after you sent 
 - That a guest who repeats commands can't get another cut off, flood them with anything but talk, or
   leave work piling up in the lobby.
 - The sizes of the allowances for talk, how fast they're regained, and that nothing else refills them.
-- That you can't say your own code, and that a guest who keeps up hears all of a flood of talk.
+- That a guest who keeps up hears all of a flood of talk.
 - That the server keeps a game moving when someone leaves, goes silent or stops reading, and races for
   a name, a seat or the last moment of a turn.
 - That a player whose machine takes no text is away after 60 to 65 seconds, and no sooner.

@@ -33,12 +33,39 @@ pub fn Codes.issue(edit self, name: Str) -> Pass {
   Pass { name, code }
 }
 
-// Case doesn't matter.
-pub fn Codes.has(self, code: Str) -> Bool { @owners.has(code.upper_ascii()) }
+// Whether anyone's code is part of `text`, in any case.
+pub fn Codes.is_any_in(self, text: Str) -> Bool {
+  claim every code: Text {
+    if @owners.has(code) and code.size == 12 and text.upper_ascii().contains(code) { result }
+  }
 
-// Whether this person's code is part of `text`, in any case.
-pub fn Codes.is_given_away(self, name: Str, text: Str) -> Bool {
-  @by_name.get(name) is some(code) and text.upper_ascii().contains(code)
+  capitals = text.upper_ascii()
+  prove every code: Text {
+    if capitals.find_bytes(code) is some(at) { capitals.slice(at, at + code.size) == code }
+  } by {
+    found_part_is_a_slice(capitals, code)
+  }
+
+  for at in 0..capitals.size {
+    invariant every code: Text {
+      if @owners.has(code) and code.size == 12 and capitals.find_bytes(code) is some(start) {
+        start >= at
+      }
+    }
+
+    if capitals.slice(at, at + code_size) is some(part) and @owners.has(part) { return true }
+  }
+
+  false
+}
+
+proof fn found_part_is_a_slice(text: Str, part: Str) {
+  claim if text.find_bytes(part) is some(at) { text.slice(at, at + part.size) == part }
+
+  if text.find_bytes(part) is some(at) {
+    prove text.bytes[at..at + part.size] == part.bytes
+    prove text.is_boundary(at) and text.is_boundary(at + part.size)
+  }
 }
 
 // Notes a return by this code, and says whose it is.

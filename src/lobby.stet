@@ -55,10 +55,10 @@ pub fn Lobby.arrive(edit self, edit tx: Tx, name: Name) -> Session fails Refused
     Guests.has(name: added) returned false and Lobby.table_of(name: added) returned none
   }
 
-  // A code that works doesn't become a name, which others would see.
-  claim before Guests.add(_, _, added) { Codes.has(code: added) returned false }
+  // A code that works doesn't become part of a name, which others would see.
+  claim before Guests.add(_, _, added) { Codes.is_any_in(text: added) returned false }
 
-  if @codes.has(name) {
+  if @codes.is_any_in(name) {
     fail Refused { why: "To get your seat back, type back and then that code." }
   }
 
@@ -280,7 +280,7 @@ fn Lobby.say(edit self, edit tx: Tx, name: Str, text: Str) fails Refused {
 
   claim if fails { identical(self, old self) }
   claim if text.is_empty() or text.has_controls() { fails }
-  claim if succeeds { Codes.is_given_away(name: name, text: text) returned false }
+  claim if succeeds { Codes.is_any_in(text: text) returned false }
 
   // Each line is paid for by its speaker and their table.
   claim before Allowances.use_line(_, payer, charged, _) {
@@ -294,7 +294,7 @@ fn Lobby.say(edit self, edit tx: Tx, name: Str, text: Str) fails Refused {
 
   // A control character could start a line that passes for the server's, or redraw a terminal.
   if text.has_controls() { fail Refused { why: "Say that in plain text." } }
-  if @codes.is_given_away(name, text) { fail Refused { why: "Keep your code to yourself." } }
+  if @codes.is_any_in(text) { fail Refused { why: "Keep your code to yourself." } }
   if not @allowances.use_line(name, id, Clock.monotonic()) {
     fail Refused { why: "Too much talk. Wait a moment, and say it again." }
   }
