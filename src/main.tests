@@ -1630,3 +1630,15 @@ test "a code can't be part of a name, or be said under any name, until its game 
     for slip in slips { arrive([slip]) }
   })
 }
+
+const shutting_down = "The server is shutting down. Goodbye.\n"
+
+test "a shutdown doesn't wait for a half-typed name or code, and runs neither" with scenarios {
+  with_server(() => {
+    start_game(3, ["Ann", "Bob"])
+    for name in ["Ann", "Bob"] { _ = receive(name) }
+    expect send_part("first", "An") == greeting and send_part("second", "back ABC") == greeting
+    expect_prompt_shutdown("Ann")
+    for name in ["Bob", "first", "second"] { expect receive(name) == shutting_down }
+  })
+}
