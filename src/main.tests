@@ -1642,3 +1642,24 @@ test "a shutdown doesn't wait for a half-typed name or code, and runs neither" w
     for name in ["Bob", "first", "second"] { expect receive(name) == shutting_down }
   })
 }
+
+test "however far a caller has got, and whatever they've half typed, a shutdown is just as quick"
+    with scenarios {
+  lines = each("", "\n", "back ABC\n", "Ann\n", "Ann\nopen\n", "Ann\nstart\n")
+  part = each("A", "An\r", " ", "quit", "back ABC", "GET /", "x".repeat(256)[..])
+  is_one_write = each(false, true)
+  times = ["", part].map(typed => {
+    var elapsed = 0
+    with_server(() => {
+      pieces: List<Text> = if is_one_write { [lines + typed] } else { [lines, typed] }
+      for piece in pieces { _ = send_part("caller", piece) }
+      since = checkpoint()
+      expect_prompt_shutdown("caller")
+      elapsed = checkpoint().at - since.at
+    })
+
+    elapsed
+  })
+
+  expect times[0] == times[1]
+}
