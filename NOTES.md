@@ -86,13 +86,19 @@ None.
   is full.
 - A line may have 256 bytes. No part of a longer one is run, and when it ends its sender is told `That
   line is too long.` once. If it's meant as a name, it ends the connection.
-- A shutdown ends every game at once, and doesn't wait for a half-typed command of any length.
+- A shutdown ends every game at once, and doesn't wait for a half-typed name or command of any length,
+  which is never run.
 
 These are known limits, which the owner has accepted:
 - A computer's thinking time isn't hidden, and is a weak hint of how many legal cards it holds.
 - A host can't keep anyone out of a free seat, and a silent host isn't replaced. They can keep a table
   from starting until they're disconnected, and the others can only open another.
 - One address may leave any number of games standing still, and so use up the room for them.
+- After too much coming and going, someone can sit down and listen unannounced.
+- Padding or unusual characters can make talk look like the server's words.
+- `say` needs an ordinary space after it.
+- A prompt doesn't restart the 30 silent minutes.
+- A full server refuses even a working code.
 - If a bug panics while the server plays a card, that's logged, and the game stands still with nothing
   said to its players until they leave. If they're then cut off, their names stay held until they come
   back and leave. Other tables carry on. No input is known to do that.

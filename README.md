@@ -172,8 +172,8 @@ when the server gets to it, and nothing proves that this is soon after you sent 
   the player hasn't seen are moved around.
 - Everything between the tables and the sockets: reading commands, names, finding a table, outboxes,
   and the limits on lines and silence.
-- That a half-typed command, however long, holds up neither a guest's messages nor a shutdown, and
-  that no part of an overlong line is run.
+- That a half-typed command, however long, holds up neither a guest's messages nor a shutdown, that a
+  half-typed name holds up no shutdown, and that no part of an overlong line is run.
 - That a guest who repeats commands can't get another cut off, flood them with anything but talk, or
   leave work piling up in the lobby.
 - The sizes of the allowances for talk, how fast they're regained, and that nothing else refills them.

@@ -1,14 +1,16 @@
-// Puts a guest's lines together from the pieces in which they arrive. No piece is left in the
-// connection's buffer, where the listener would take it for a request that a shutdown has to wait
-// for.
+// Reads what callers type. The listener takes half a line in a connection's buffer for a request
+// that a shutdown has to wait for, so each way of reading here has to prevent that.
+import net
 import tasks
 import server/listener { Connection, EndReason }
 
-pub const max_line_size = 256
+const max_line_size = 256
 const idle_timeout = 30m  // for a guest who has given a name, and may be waiting for friends
 
 pub type Line = text(Text) | too_long
 
+// Puts a guest's lines together from the pieces in which they arrive, and leaves none in the
+// buffer.
 pub type LineReader { start: List<u8> = [], last_input: MonotonicTime }
 
 pub fn LineReader.new() -> LineReader { LineReader { last_input: Clock.monotonic() } }
@@ -48,4 +50,19 @@ pub fn LineReader.next(
 fn finish(start: [u8]) -> Line {
   line = start.strip_suffix("\r") else start
   if line.size > max_line_size { :too_long } else { :text(line.utf8_lossy()) }
+}
+
+// Reads a line from a caller who has no name yet. Unlike `next`, this leaves half a line with the
+// listener, so that a full server can still give their place to a newcomer. A shutdown cancels it.
+pub fn read_name(edit connection: Connection) -> Text fails EndReason {
+  connection.mark_idle()
+  line = tasks.cancel_when(
+    () => connection.read_line(max_line_size),
+    () => { _ = net.Signal.wait_for_term() },
+  ) catch reason {
+    if not listener.is_stopping() { fail reason }
+    fail :draining
+  }
+
+  line.utf8_lossy()
 }

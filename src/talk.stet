@@ -7,7 +7,7 @@ import ./capacity
 import ./card_table { Refused }
 import ./command
 import ./guests { Name, Session }
-import ./line_reader { LineReader, max_line_size }
+import ./line_reader { LineReader }
 import ./line_writer { LineWriter, max_time_stalled }
 import ./lobby { Shared }
 
@@ -94,8 +94,7 @@ fn reply(session: Session, line: Str) {
 // instead.
 fn ask_name(edit connection: listener.Connection) -> Visit? {
   loop {
-    connection.mark_idle()
-    line = connection.read_line(max_line_size).utf8_lossy()
+    line = line_reader.read_name(edit connection)
     if command.parse(line) is some(:quit) { return none }
     session = admit(line) catch refused {
       connection.send("{refused.why}\n")
