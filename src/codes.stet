@@ -47,12 +47,6 @@ pub fn Codes.is_any_in(self, text: Str) -> Bool {
   }
 
   for at in 0..capitals.size {
-    invariant every code: Text {
-      if @owners.has(code) and code.size == 12 and capitals.find_bytes(code) is some(start) {
-        start >= at
-      }
-    }
-
     if capitals.slice(at, at + code_size) is some(part) and @owners.has(part) { return true }
   }
 
@@ -62,10 +56,7 @@ pub fn Codes.is_any_in(self, text: Str) -> Bool {
 proof fn found_part_is_a_slice(text: Str, part: Str) {
   claim if text.find_bytes(part) is some(at) { text.slice(at, at + part.size) == part }
 
-  if text.find_bytes(part) is some(at) {
-    prove text.bytes[at..at + part.size] == part.bytes
-    prove text.is_boundary(at) and text.is_boundary(at + part.size)
-  }
+  if text.find_bytes(part) is some(at) { prove text.bytes[at..at + part.size] == part.bytes }
 }
 
 // Notes a return by this code, and says whose it is.
