@@ -1,7 +1,10 @@
 # Notes
 
 ## Open questions about the spec
-None.
+- Does rule 7 protect someone who has stopped reading? Minutes of talk can fill the machine of a player
+  who reads nothing, or far slower than the table talks, and 60 seconds later they're cut off. The owner
+  asked for that "whoever caused that text", so rule 7 is taken to cover only those whose machine keeps
+  taking text. Their code still gets their seat back.
 
 ## What must always hold
 1. The trick goes to the card closest around the compass to the final wind, and a tie goes to the

@@ -39,8 +39,8 @@ code refills it. Your table has 50, and regains one every 0.4 seconds. A line us
 either has none, you alone are told `Too much talk. Wait a moment, and say it again.` A refused line uses
 nothing. You never wait for a listener.
 
-Nobody can get you cut off by talking. If you fall 16 KB behind with what's said, you're told so, and
-miss talk until you catch up. You're still sent all of your game.
+So long as your machine keeps taking text, nobody can get you cut off by talking. If you fall 16 KB behind
+with what's said, you're told so, and miss talk until you catch up. You're still sent all of your game.
 
 ## If you're cut off
 As a game starts, you're privately given a code. If your connection drops, connect again and type
@@ -157,7 +157,7 @@ when the server gets to it, and nothing proves that this is soon after you sent 
   record and has 12 characters is only tested, for names too.
 - Someone else's line is queued for you if it leaves you less than 16 KB behind, and never takes your
   queue past that size or disturbs what's in it. Measuring how far behind you are is only tested. So is
-  that you get one notice for each gap, and that a flood can't get you cut off.
+  that you get one notice for each gap, and that a flood can't get a slow reader cut off.
 
 **Seats**
 - Before a game, a newcomer takes the next seat, and when someone leaves the others keep their order.

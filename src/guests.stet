@@ -15,7 +15,7 @@ const news_limit = BucketLimit { n: 1, per: 5s, burst: 20 }
 pub const too_much_news =
   "There's too much coming and going to announce. Type look to see who's here."
 
-// Others can talk for ever, so a guest misses what would put them further behind than this. It's
+// Others can keep talking, so a guest misses what would put them further behind than this. It's
 // too little to fill a socket. Their task reads no card while it waits to send, and a slow reader
 // whose socket is full looks like one who has stopped.
 const max_talk_waiting = 16 << 10
