@@ -1,33 +1,24 @@
 # Notes
 
-## Open questions about the spec
-- Does rule 7 protect someone who has stopped reading? Minutes of talk can fill the machine of a player
-  who reads nothing, or far slower than the table talks, and 60 seconds later they're cut off. The owner
-  asked for that "whoever caused that text", so rule 7 is taken to cover only those whose machine keeps
-  taking text. Their code still gets their seat back.
-
 ## What must always hold
 1. The trick goes to the card closest around the compass to the final wind, and a tie goes to the
    earlier card.
 2. A player who can follow suit must, and one who can't may play any card.
-3. I play only my own cards, once each, on my own turn. A play that's refused costs me nothing.
+3. I play only my own cards, once each, on my own turn, and never within 3 seconds of missing a turn in
+   that game. A card that's refused costs me nothing.
 4. Nobody sees my hand. A computer chooses from only what a person in its seat could see.
 5. My chain loses vanes only when a vane that I win tangles it, and I score for what's left on it.
-6. Nobody can hold up my game by leaving, going silent or not reading.
-7. Nobody can get me cut off, or stop the computers at my table, by repeating a command.
-8. A card that I send within 3 seconds of missing my turn is never played, and costs me nothing. The
-   3 seconds end with the game.
-9. While I'm connected and reading, I'm sent every message of my game, whatever others did and
+6. Nobody can stop or hold up my game, shorten my turn or get me cut off, whether by leaving, going
+   silent, going and coming back, repeating a command or using up the server's memory. However slowly
+   they read, my commands and my game's messages never wait for them. What they cause to be sent to me
+   can't get me cut off so long as my machine keeps taking text.
+7. While I'm connected and reading, I'm sent every message of my game, whatever others did and
    whatever I've half typed.
-10. Only my code gets anyone my seat or a sight of my hand, and nobody else is ever sent it. One
-    connection at most acts for my seat.
-11. I come back to my own hand, chain and score, changed only by the play of the game meanwhile.
-12. Nobody can hold up my game, shorten my turn or get me cut off by going and coming back.
-13. What I say reaches only my own table, as one line under my own name.
-14. Talking plays no card, and changes no hand, score, miss or turn's clock.
-15. Nobody can stop my game or get me cut off by using up the server's memory.
-16. However slowly others read, my commands and my game's messages never wait for them.
-17. No name or talk shows anyone a working code, unbroken.
+8. Only my code gets anyone my seat or a sight of my hand, and one connection at most acts for my seat.
+   Nobody else is ever sent that code while it works, not even unbroken inside a name or talk.
+9. I come back to my own hand, chain and score, changed only by the play of the game meanwhile.
+10. What I say reaches only my own table, as one line under my own name. It plays no card, and changes
+    no hand, score, miss or turn's clock.
 
 ## Other rules
 - The spec leaves open the suits, off-suit winners, swings, tangles and scores. The owner has settled
@@ -102,6 +93,10 @@ These are known limits, which the owner has accepted:
 - `say` needs an ordinary space after it.
 - A prompt doesn't restart the 30 silent minutes.
 - A full server refuses even a working code.
+- Minutes of talk can fill the machine of a player who reads nothing, or far slower than the table
+  talks, and 60 seconds later they're cut off. Their code still gets their seat back.
+- A caller with a large backlog of unread replies holds a shutdown for about 3.5 seconds.
+- One `say` can test up to 241 guesses at a code.
 - If a bug panics while the server plays a card, that's logged, and the game stands still with nothing
   said to its players until they leave. If they're then cut off, their names stay held until they come
   back and leave. Other tables carry on. No input is known to do that.
