@@ -6,29 +6,26 @@ import tasks
 import server/scenarios { Checkpoint, checkpoint, close, send_sigterm, wait, write_bytes }
 import ./cards { Card }
 import ./referee
+import ./transcript { cards_in, code_in, code_line, ending, last_card, offered }
+import ./scenes/helpers/client {
+  open_socket, read_slowly, read_until, receive, send, send_part, wait_until,
+}
+import ./scenes/helpers/expected {
+  cut_off, greeting, keep_code, missing_talk, no_seat, not_plain, replaced, shutting_down,
+  too_much_talk, type_back,
+}
+import ./scenes/helpers/steps {
+  arrive, come_back, expect_miss_at, gather, next_prompt, play_to_end, seat_slow_bob, start_game,
+}
 
 fn with_server(scenario: fn()) {
   scenarios.run(main, settings: ["--listen", "127.0.0.1:8090"], scenario)
 }
 
-// Sends a line on the named connection, which stays open, and returns what arrives.
-fn send(connection: Str, line: Str) -> Text {
-  write_bytes(connection, "{line}\n", 1s).bytes().utf8_lossy()
-}
-
-fn receive(connection: Str) -> Text { write_bytes(connection, "", 100ms).bytes().utf8_lossy() }
-
-// Connects each of these guests, on a connection of the same name.
-fn arrive(names: [Str]) {
-  for name in names {
-    expect send(name, name).contains("Welcome to the cloud, {name}.")
-  }
-}
-
 test "a name is asked for until it's a good one that's free" with scenarios {
   with_server(() => {
     arrive(["Ann"])
-    expect receive("b") == "~ Fishing for Weathervanes ~\nWhat is your name, monarch?\n"
+    expect receive("b") == greeting
     for bad in ["", "Queen Ann", "Ann\u{1b}[2J", "x".repeat(17)[..]] {
       expect send("b", bad).starts_with("A name is 1 to 16 letters")
     }
@@ -98,7 +95,7 @@ test "a shutdown says goodbye, and doesn't wait for an idle guest" with scenario
     send_sigterm()
     expect since.exit_codes() == [0]
     expect checkpoint().at - since.at < 1000
-    expect receive("Ann") == "The server is shutting down. Goodbye.\n"
+    expect receive("Ann") == shutting_down
   })
 }
 
@@ -188,38 +185,6 @@ test "a long list of tables is cut short" with scenarios {
   })
 }
 
-// Seats these guests at a new table, and has the first start the game.
-fn start_game(seat_count: Int, names: [Str]) {
-  arrive(names)
-  _ = send(names[0], "open {seat_count}")
-  for name in names[1..] { _ = send(name, "join {names[0]}") }
-  _ = write_bytes(names[0], "start\n", 0s)
-}
-
-// The cards that the latest prompt offers.
-fn offered(text: Str) -> List<Text> {
-  prompt = text.split_text("Your hand:").last() else panic("a split has a part")
-  prompt.lines()
-    .filter_map(line => if line.words().list() is [card, "wind", ..] { Text(card) } else { none })
-}
-
-fn cards_in(text: Str) -> List<Card> {
-  text.replace(".", " ").words().filter_map(word => cards.parse(word))
-}
-
-// Plays the first card on offer at each turn, until the game ends. Returns all that the guest read.
-fn play_to_end(name: Str) -> Text {
-  var transcript = "", answer = ""
-  for _ in 0..5000 {
-    text = write_bytes(name, answer, 1s).bytes().utf8_lossy()
-    transcript.add(text)
-    if text.contains("Game over") { return transcript }
-    answer = if text.contains("Your turn.") { "{offered(text)[0]}\n" } else { "" }
-  }
-
-  panic("the game never ended")
-}
-
 // Until a card is played, only the guest who was dealt it may read of it.
 fn expect_no_peeking(transcript: Str) {
   for round in transcript.split_text("== Round").list()[1..] {
@@ -230,10 +195,6 @@ fn expect_no_peeking(transcript: Str) {
       expect cards_in(line).all(card => known.has(card))
     }
   }
-}
-
-fn ending(transcript: Str) -> Text {
-  Text(transcript.split_text("hauled up").last() else panic("a split has a part"))
 }
 
 test "three people play a whole game, see only their own hands, and can play again" with scenarios {
@@ -369,17 +330,12 @@ test "a shutdown doesn't wait for a game" with scenarios {
   })
 }
 
-// Sends part of a line, and returns what arrives.
-fn send_part(connection: Str, part: Str) -> Text {
-  write_bytes(connection, part, 100ms).bytes().utf8_lossy()
-}
-
 fn expect_prompt_shutdown(name: Str) {
   since = checkpoint()
   send_sigterm()
   expect since.exit_codes() == [0]
   expect checkpoint().at - since.at < 1000
-  expect receive(name) == "The server is shutting down. Goodbye.\n"
+  expect receive(name) == shutting_down
 }
 
 test "a player is sent their game while their overlong line is unended" with scenarios {
@@ -571,21 +527,6 @@ test "playing a card wins back the full time" with scenarios {
   })
 }
 
-// Plays for `others` until it's this guest's turn.
-fn next_prompt(name: Str, others: [Str]) -> Text {
-  for _ in 0..100 {
-    for other in others {
-      text = receive(other)
-      if text.contains("Your turn.") { _ = write_bytes(other, "{offered(text)[0]}\n", 0s) }
-    }
-
-    own = receive(name)
-    if own.contains("Your turn.") { return own }
-  }
-
-  panic("the turn never came")
-}
-
 test "someone who plays only computers can take their time" with scenarios {
   with_server(() => {
     start_game(3, ["Ann"])
@@ -649,17 +590,6 @@ test "a game is sent just as it would have been without a stranger's coming and 
   }
 }
 
-// Returns what this guest is sent, the moment that `text` is part of it.
-fn read_until(name: Str, text: Str) -> Text {
-  reply = scenarios.write_bytes_until(name, "", 30m, so_far => so_far.bytes().contains(text))
-  expect reply.bytes().contains(text)
-  reply.bytes().utf8_lossy()
-}
-
-fn wait_until(since: Checkpoint, elapsed: Duration) {
-  wait(elapsed - Duration.from_ms(checkpoint().at - since.at))
-}
-
 // Cat is last to the first trick and runs out of time, and the computer's ENE3 wins it. Returns
 // when her turn began, which is 90 seconds before the miss.
 fn have_cat_miss() -> Checkpoint {
@@ -676,12 +606,6 @@ fn have_cat_miss() -> Checkpoint {
 }
 
 const too_late_to_lead = "Too late. A computer played ENE3 for you.\nIt's your turn again. Send your card in a few seconds.\n"
-
-// The latest card that this guest is said to have played.
-fn last_card(text: Str, name: Str) -> Text {
-  line = text.lines().last_where(line => line.starts_with("{name} plays ")) else panic("no card")
-  cards_in(line)[0].label()
-}
 
 test "a card that's sent just after a miss isn't led to the next trick" with scenarios {
   with_known_deal(() => {
@@ -781,15 +705,6 @@ test "look shows the trick and only your own hand, and rules works anywhere" wit
     expect send("Dan", "rules").contains("Follow suit if you can.")
     expect send("Dan", "open\nlook").count("At the table: Dan (1 of 4 seats).") == 2
   })
-}
-
-const code_line = "If you're cut off, reconnect and type: back "
-const no_seat = "No seat is held for that code.\n"
-const greeting = "~ Fishing for Weathervanes ~\nWhat is your name, monarch?\n"
-const replaced = "You've come back on another connection. Goodbye.\n"
-
-fn code_in(text: Str) -> Text {
-  Text((text.cut_text(code_line).1 else panic("no code was sent")).cut('\n').0)
 }
 
 test "as each game starts, each person is told a new code, and nobody else is" with scenarios {
@@ -915,23 +830,6 @@ test "when a card races with three returns by one code, one connection has the s
     expect first.contains("Ann plays {card}.") == was_played
     expect others[winner].contains("Ann played {card}.") == was_played
   })
-}
-
-fn cut_off(name: Str) -> Text {
-  "{name} is cut off. A computer plays for them until they're back.\n"
-}
-
-// Returns the look that follows the welcome.
-fn come_back(name: Str, code: Str) -> Text {
-  reply = send(name, "back {code}")
-  Text(reply.strip_prefix("{greeting}Welcome back, {name}.\n") else panic("no welcome: {reply}"))
-}
-
-fn expect_miss_at(name: Str, since: Checkpoint, limit: Duration) {
-  wait_until(since, limit - 500ms)
-  expect not receive(name).contains("out of time")
-  wait_until(since, limit)
-  expect receive(name).starts_with("{name} is out of time")
 }
 
 test "someone who is cut off is played for, keeps their name, and comes back to their hand"
@@ -1130,8 +1028,6 @@ test "players who keep going and coming back can't flood another, or shorten the
   })
 }
 
-const type_back = "To get your seat back, type back and then that code.\n"
-
 test "a code in place of a name gets a hint, and doesn't count as a return" with scenarios {
   with_server(() => {
     start_game(3, ["Ann", "Bob"])
@@ -1152,14 +1048,6 @@ test "a code isn't a name while it works, even if its owner is connected" with s
     expect send("Ann", "leave") == "You leave the table.\n"
     expect send("caller", code).starts_with("Welcome to the cloud, {code}.")
   })
-}
-
-// Ann and Bob sit at a table of three, Dan at another, and Eve at none. Nothing is left unread.
-fn gather() {
-  arrive(["Ann", "Bob", "Dan", "Eve"])
-  for name in ["Ann", "Dan"] { _ = send(name, "open 3") }
-  _ = send("Bob", "join Ann")
-  _ = receive("Ann")
 }
 
 // Of the guests in `gather`, the speaker and `others` get just this line, and the rest nothing.
@@ -1216,8 +1104,6 @@ test "talk just after a miss isn't too late, and doesn't clear the miss" with sc
     expect_miss_at("Ann", checkpoint(), 15s)
   })
 }
-
-const not_plain = "Say that in plain text.\n"
 
 test "only the speaker is told that they have no table, no text or no plain text" with scenarios {
   with_server(() => {
@@ -1323,7 +1209,7 @@ test "nobody is sent a code that its owner says, while it works" with scenarios 
     _ = send("Ann", "start")
     code = code_in(receive("Bob"))
     for text in [code, "back {code.lower_ascii()}", "is it{code}?"] {
-      expect send("Bob", "say {text}") == "Keep your code to yourself.\n"
+      expect send("Bob", "say {text}") == keep_code
     }
 
     expect receive("Ann") == ""
@@ -1332,10 +1218,7 @@ test "nobody is sent a code that its owner says, while it works" with scenarios 
   })
 }
 
-const missing_talk = "You're too far behind to hear all that's said.\n"
-
 const full_line: Text = "say {"x".repeat(252)}\n"
-const too_much_talk = "Too much talk. Wait a moment, and say it again.\n"
 
 fn full_lines_from(name: Str, count: Size) -> Text {
   "{name} says: {"x".repeat(252)}\n".repeat(count)
@@ -1360,8 +1243,7 @@ test "a speaker has 10 lines and regains one each 2 seconds, even if they come b
     expect send("Ann", List.filled_by(12, at => "say {at + 1}").join("\n"))
       == ten + too_much_talk.repeat(2)
     expect receive("Bob") == ten
-    expect send("Ann", "say\nsay \u{1b}\nsay {code}")
-      == "Say what?\n{not_plain}Keep your code to yourself.\n"
+    expect send("Ann", "say\nsay \u{1b}\nsay {code}") == "Say what?\n{not_plain}{keep_code}"
 
     close("Ann")
     _ = come_back("Ann", code)
@@ -1460,26 +1342,6 @@ test "a stranger who talks between comings and goings can't get the host cut off
   })
 }
 
-// Seats Ann and then Bob, and returns Bob's socket, so that a test can choose how fast he reads.
-fn seat_slow_bob() -> net.Conn {
-  _ = send("Ann", "Ann\nopen 3")
-  socket = net.connect("127.0.0.1", 8090) catch _ { panic("the server is listening") }
-  _ = Net.write(socket, "Bob\njoin Ann\n")
-  _ = read_until("Ann", "Bob sits down.")
-  socket
-}
-
-// Reads this many bytes every 50 ms, until `text` has come.
-fn read_slowly(socket: net.Conn, size: Int, text: Str) -> Text {
-  var received = List<u8>()
-  while not received.contains(text) {
-    _ = tasks.sleep(50ms)
-    expect Net.read(socket, edit received, size) is :ok(_)
-  }
-
-  received.utf8_lossy()
-}
-
 test "a long paste and a slow listener delay neither the speaker's card nor the news of her miss"
     with scenarios {
   with_server(() => {
@@ -1536,8 +1398,7 @@ const fill_machine: Text = "rules\n".repeat(30)
 
 // Ann's link is dead from the start of her game with Bob. Returns her socket, and when that was.
 fn start_on_dead_link() -> (net.Conn, Checkpoint) {
-  ann = net.connect("127.0.0.1", 8090) catch _ { panic("the server is listening") }
-  _ = Net.write(ann, "Ann\nopen 3\n{fill_machine}")
+  ann = open_socket("Ann\nopen 3\n{fill_machine}")
   wait(1s)
   _ = send("Bob", "Bob\njoin Ann")
   wait(5m)
@@ -1606,8 +1467,6 @@ test "whoever causes text, and when, a player is cut off 60 to 65 seconds after 
   })
 }
 
-const keep_code = "Keep your code to yourself.\n"
-
 test "a code can't be part of a name, or be said under any name, until its game is over"
     with scenarios {
   with_server(() => {
@@ -1630,8 +1489,6 @@ test "a code can't be part of a name, or be said under any name, until its game 
     for slip in slips { arrive([slip]) }
   })
 }
-
-const shutting_down = "The server is shutting down. Goodbye.\n"
 
 test "a shutdown doesn't wait for a half-typed name or code, and runs neither" with scenarios {
   with_server(() => {
