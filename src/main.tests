@@ -3,7 +3,7 @@
 import net
 import random
 import tasks
-import server/scenarios { Checkpoint, checkpoint, close, send_sigterm, wait, write_bytes }
+import server/scenarios { Checkpoint, checkpoint, close, wait, write_bytes }
 import ./cards { Card }
 import ./referee
 import ./transcript { cards_in, code_in, code_line, ending, last_card, offered }
@@ -11,14 +11,14 @@ import ./scenes/helpers/client {
   open_socket, read_slowly, read_until, receive, send, send_part, wait_until,
 }
 import ./scenes/helpers/expected {
-  cut_off, greeting, keep_code, missing_talk, no_seat, not_plain, replaced, shutting_down,
-  too_much_talk, type_back,
+  cut_off, greeting, keep_code, missing_talk, no_seat, not_plain, replaced, too_much_talk,
+  type_back,
 }
 import ./scenes/helpers/steps {
   arrive, come_back, expect_miss_at, gather, next_prompt, play_to_end, seat_slow_bob, start_game,
 }
 
-fn with_server(scenario: fn()) {
+pub fn with_server(scenario: fn()) {
   scenarios.run(main, settings: ["--listen", "127.0.0.1:8090"], scenario)
 }
 
@@ -85,17 +85,6 @@ test "a caller who gives no name can quit, and is otherwise dropped after a minu
     expect receive("b") == ""
     wait(2s)
     expect receive("b") == "You've been silent for too long. Goodbye.\n"
-  })
-}
-
-test "a shutdown says goodbye, and doesn't wait for an idle guest" with scenarios {
-  with_server(() => {
-    arrive(["Ann"])
-    since = checkpoint()
-    send_sigterm()
-    expect since.exit_codes() == [0]
-    expect checkpoint().at - since.at < 1000
-    expect receive("Ann") == shutting_down
   })
 }
 
@@ -319,25 +308,6 @@ test "a newcomer who takes a departed player's name doesn't get their hand" with
   })
 }
 
-test "a shutdown doesn't wait for a game" with scenarios {
-  with_server(() => {
-    start_game(5, ["Ann"])
-    _ = send("Ann", offered(receive("Ann"))[0])
-    since = checkpoint()
-    send_sigterm()
-    expect since.exit_codes() == [0]
-    expect checkpoint().at - since.at < 1000
-  })
-}
-
-fn expect_prompt_shutdown(name: Str) {
-  since = checkpoint()
-  send_sigterm()
-  expect since.exit_codes() == [0]
-  expect checkpoint().at - since.at < 1000
-  expect receive(name) == shutting_down
-}
-
 test "a player is sent their game while their overlong line is unended" with scenarios {
   with_server(() => {
     start_game(3, ["Ann", "Bob"])
@@ -349,58 +319,6 @@ test "a player is sent their game while their overlong line is unended" with sce
     expect text.starts_with("Ann plays {lead}.") and text.contains("Your turn.")
     expect send("Bob", "quit") == "That line is too long.\n"
     expect send("Bob", offered(text)[0]).starts_with("Bob plays {offered(text)[0]}.")
-  })
-}
-
-test "a shutdown doesn't wait for an overlong line to end" with scenarios {
-  with_server(() => {
-    start_game(3, ["Ann", "Bob"])
-    _ = send_part("Bob", "x".repeat(300))
-    expect_prompt_shutdown("Bob")
-  })
-}
-
-// Each piece would be a command by itself, unless it's too short for that.
-fn random_pieces(edit rng: random.Rng) -> List<Text> {
-  List.filled_by(1 + rng.below(3), _ => {
-    size = rng.choice([1, 6, 250, 256, 257, 258, 300, 70_000]) else panic("there are sizes")
-    Text("start".pad_start(size).last_bytes(size))
-  })
-}
-
-fn reply_to(line: Str) -> Str {
-  if line.size > 256 { return "That line is too long.\n" }
-  if line.trim() == "start" { return "The game has already started.\n" }
-  "That isn't a command. Type help for a list.\n"
-}
-
-test "whatever a player has half typed, they're sent their game, one reply a line, and a goodbye" (
-  seed: u32,
-) with scenarios {
-  var rng = random.new(seed)
-  with_known_deal(() => {
-    start_game(3, ["Ann", "Bob", "Cat"])
-    _ = receive("Cat")
-    for (order, report) in [
-      ("S3", "Ann plays S3. The wind swings to ENE.\nWaiting for Bob...\n"),
-      ("leave", "Ann leaves. A computer takes over as Ann's regent.\n"),
-    ] {
-      pieces = random_pieces(edit rng)
-      interrupted = rng.below(pieces.size)
-      for at, piece in pieces {
-        expect send_part("Cat", piece) == ""
-        if at != interrupted { continue }
-        _ = send("Ann", order)
-        expect receive("Cat") == report
-      }
-
-      if rng.below(2) == 0 { expect send_part("Cat", "\r") == "" }
-      expect send("Cat", "\nstart") == reply_to(pieces.join("")) + reply_to("start")
-    }
-
-    expect send_part("Cat", "start\nst") == reply_to("start")
-    for piece in random_pieces(edit rng) { expect send_part("Cat", piece) == "" }
-    expect_prompt_shutdown("Cat")
   })
 }
 
@@ -549,7 +467,7 @@ test "a card that arrives as time runs out isn't played twice" with scenarios {
 
 // Every round has the same deal. The first seat's only gale is S3, the second's is W3, and the
 // third has ENE3 and E3.
-fn with_known_deal(scenario: fn()) {
+pub fn with_known_deal(scenario: fn()) {
   var deck = copy cards.deck
   for (at, label) in [(0, "S3"), (9, "W3"), (18, "ENE3"), (19, "E3")] {
     deck.swap(at, deck.find(cards.one(label)) else panic("the deck is whole"))
@@ -987,19 +905,6 @@ test "a game waits for someone who's away when the last other leaves, and closes
     close("Bob")
     arrive(["Bob"])
     expect receive("Ann") == ""
-  })
-}
-
-test "a shutdown doesn't wait for a game that stands still, and no code outlives it"
-    with scenarios {
-  with_server(() => {
-    start_game(3, ["Ann"])
-    code = code_in(receive("Ann"))
-    close("Ann")
-    arrive(["Bob"])
-    expect_prompt_shutdown("Bob")
-    scenarios.start([])
-    expect send("caller", "back {code}") == greeting + no_seat
   })
 }
 
@@ -1488,35 +1393,4 @@ test "a code can't be part of a name, or be said under any name, until its game 
     expect send("Ann", "say try {code}") == "Ann2 says: try {code}\n"
     for slip in slips { arrive([slip]) }
   })
-}
-
-test "a shutdown doesn't wait for a half-typed name or code, and runs neither" with scenarios {
-  with_server(() => {
-    start_game(3, ["Ann", "Bob"])
-    for name in ["Ann", "Bob"] { _ = receive(name) }
-    expect send_part("first", "An") == greeting and send_part("second", "back ABC") == greeting
-    expect_prompt_shutdown("Ann")
-    for name in ["Bob", "first", "second"] { expect receive(name) == shutting_down }
-  })
-}
-
-test "however far a caller has got, and whatever they've half typed, a shutdown is just as quick"
-    with scenarios {
-  lines = each("", "\n", "back ABC\n", "Ann\n", "Ann\nopen\n", "Ann\nstart\n")
-  part = each("A", "An\r", " ", "quit", "back ABC", "GET /", "x".repeat(256)[..])
-  is_one_write = each(false, true)
-  times = ["", part].map(typed => {
-    var elapsed = 0
-    with_server(() => {
-      pieces: List<Text> = if is_one_write { [lines + typed] } else { [lines, typed] }
-      for piece in pieces { _ = send_part("caller", piece) }
-      since = checkpoint()
-      expect_prompt_shutdown("caller")
-      elapsed = checkpoint().at - since.at
-    })
-
-    elapsed
-  })
-
-  expect times[0] == times[1]
 }
