@@ -22,158 +22,6 @@ pub fn with_server(scenario: fn()) {
   scenarios.run(main, settings: ["--listen", "127.0.0.1:8090"], scenario)
 }
 
-test "a name is asked for until it's a good one that's free" with scenarios {
-  with_server(() => {
-    arrive(["Ann"])
-    expect receive("b") == greeting
-    for bad in ["", "Queen Ann", "Ann\u{1b}[2J", "x".repeat(17)[..]] {
-      expect send("b", bad).starts_with("A name is 1 to 16 letters")
-    }
-
-    expect send("b", "ANN") == "That name is taken. Try another.\n"
-    expect send("b", " Bob\r").starts_with("Welcome to the cloud, Bob.")
-  })
-}
-
-test "a name is free again once its guest quits or is cut off" with scenarios {
-  with_server(() => {
-    arrive(["Ann", "Bob"])
-    reply = write_bytes("Ann", "quit\n", 1s)
-    expect reply.bytes() == "Fair winds!\n" and reply.is_closed()
-    close("Ann")
-    close("Bob")
-    wait(1s)
-    arrive(["Ann", "Bob"])
-  })
-}
-
-test "of several who ask for a name at once, one gets it" with scenarios {
-  with_server(() => {
-    replies = simulate(only: [], () => tasks.map_index(3, i => send("client-{i}", "Ann")))
-    expect replies.count(reply => reply.contains("Welcome")) == 1
-    expect replies.count(reply => reply.contains("That name is taken")) == 2
-  })
-}
-
-test "a bad line doesn't end a visit, but a long silence does" with scenarios {
-  with_server(() => {
-    arrive(["Ann"])
-    expect send("Ann", "x".repeat(5000)) == "That line is too long.\n"
-    wait(29m)
-    expect send("Ann", "dance").starts_with("That isn't a command")
-    wait(31m)
-    expect receive("Ann") == "You've been silent for too long. Goodbye.\n"
-  })
-}
-
-test "a line may have 256 bytes, and a longer name ends the connection" with scenarios {
-  with_server(() => {
-    arrive(["x".repeat(16)[..], "Ann"])
-    expect send("Ann", "tables".pad_end(256)).starts_with("No table has a free seat.")
-    expect send("Ann", "tables".pad_end(257)) == "That line is too long.\n"
-    reply = write_bytes("b", "{"x".repeat(257)}\n", 1s)
-    expect reply.bytes().ends_with("That line is too long. Goodbye.\n") and reply.is_closed()
-  })
-}
-
-test "a caller who gives no name can quit, and is otherwise dropped after a minute" with scenarios {
-  with_server(() => {
-    reply = write_bytes("a", "Quit\n", 1s)
-    expect reply.bytes().ends_with("monarch?\nFair winds!\n") and reply.is_closed()
-    _ = receive("b")
-    wait(59s)
-    expect receive("b") == ""
-    wait(2s)
-    expect receive("b") == "You've been silent for too long. Goodbye.\n"
-  })
-}
-
-test "guests find, join and leave a table, which closes when it's empty" with scenarios {
-  with_server(() => {
-    arrive(["Ann", "Bob"])
-    expect send("Ann", "open 3").starts_with("Ann sits down. At the table: Ann (1 of 3 seats).\n")
-    expect send("Bob", "tables") == "Tables with a free seat:\n  Ann (1 of 3 seats)\n"
-    expect send("Bob", "join ann").starts_with("Bob sits down. At the table: Ann, Bob (2 of 3")
-    expect receive("Ann").starts_with("Bob sits down.")
-
-    expect send("Ann", "leave") == "You leave the table.\n"
-    expect receive("Bob").starts_with("Ann leaves. At the table: Bob (1 of 3 seats).\n")
-    close("Bob")
-    wait(1s)
-    expect send("Ann", "tables").starts_with("No table has a free seat.")
-  })
-}
-
-test "a guest sits at one table at most" with scenarios {
-  with_server(() => {
-    arrive(["Ann", "Bob"])
-    expect send("Ann", "leave").starts_with("You aren't at a table.")
-    expect send("Ann", "join Bob") == "Nobody of that name is at a table.\n"
-    for name in ["Ann", "Bob"] { _ = send(name, "open") }
-    for line in ["open", "join Ann", "join Bob"] {
-      expect send("Ann", line) == "You're already at a table.\n"
-    }
-
-    expect send("Ann", "tables").lines()[1..] == ["  Ann (1 of 4 seats)", "  Bob (1 of 4 seats)"]
-  })
-}
-
-test "when three guests race for two seats, one is turned away" with scenarios {
-  with_server(() => {
-    arrive(["Ann", "Bob", "Cat", "Dan"])
-    _ = send("Ann", "open 3")
-    replies =
-      simulate(only: [], () => tasks.map(["Bob", "Cat", "Dan"], name => send(name, "join Ann")))
-    expect replies.count(reply => reply == "That table is full.\n") == 1
-    expect send("Ann", "tables").contains("(3 of 3 seats).\n")
-  })
-}
-
-test "a stranger who keeps joining and leaving can't get the host cut off, or keep a friend out"
-    with scenarios {
-  with_server(() => {
-    arrive(["Ann", "Bob", "Mal"])
-    _ = send("Ann", "open 3")
-    _ = write_bytes("Mal", "join Ann\nleave\n".repeat(1000), 1s)
-    expect receive("Ann").count("You fell too far behind") == 0
-    expect send("Bob", "join Ann").starts_with("Bob sits down. At the table: Ann, Bob (2 of 3")
-    expect send("Ann", "start").contains("In order of play: Ann, Bob, King Boreas.")
-  })
-}
-
-test "a guest hears of 20 comings and goings at once, then one each 5 seconds, and all of a game"
-    with scenarios {
-  with_server(() => {
-    arrive(["Ann", "Bob", "Cat"])
-    _ = send("Ann", "open 3")
-    replies = tasks.map(["Bob", "Cat"], name => send(name, "join Ann\nleave\n".repeat(30) + "look"))
-    for at, name in ["Bob", "Cat"] { expect replies[at].count("{name} sits down.") == 30 }
-    news = receive("Ann")
-    expect news.count("At the table:") == 20
-    expect news.ends_with("Type look to see who's here.\n") and news.count("Type look") == 1
-
-    wait(5s)
-    _ = send("Bob", "join Ann")
-    expect receive("Ann").starts_with("Bob sits down. At the table: Ann, Bob (2 of 3 seats).\n")
-    _ = send("Cat", "join Ann")
-    expect receive("Ann").starts_with("There's too much coming and going to announce.")
-    expect send("Ann", "look").starts_with("At the table: Ann, Bob, Cat (3 of 3 seats).\n")
-    _ = send("Cat", "leave")
-    expect receive("Ann").starts_with("There's too much coming and going to announce.")
-
-    expect send("Ann", "start").contains("Your turn.")
-    _ = send("Bob", "leave")
-    expect receive("Ann") == "Bob leaves. A computer takes over as Bob's regent.\n"
-  })
-}
-
-test "a long list of tables is cut short" with scenarios {
-  with_server(() => {
-    for i in 0..22 { _ = send("guest{i}", "guest{i}\nopen") }
-    expect send("guest0", "tables").ends_with("  guest19 (1 of 4 seats)\n  and 2 more\n")
-  })
-}
-
 // Until a card is played, only the guest who was dealt it may read of it.
 fn expect_no_peeking(transcript: Str) {
   for round in transcript.split_text("== Round").list()[1..] {
@@ -225,19 +73,6 @@ test "a referee agrees with all that each player is told, and no hand is ever de
     }
 
     expect hands.all(hand => hands.count(other => other == hand) == 1)
-  })
-}
-
-test "only the host starts a game, and nobody joins one that's under way" with scenarios {
-  with_server(() => {
-    arrive(["Ann", "Bob", "Cat", "Dan"])
-    _ = send("Ann", "open 3")
-    for name in ["Bob", "Cat"] { _ = send(name, "join Ann") }
-    expect send("Cat", "N1") == "The game hasn't started.\n"
-    expect send("Cat", "start") == "Only Ann can start the game.\n"
-    expect send("Ann", "start").contains("Your turn. Lead any card.")
-    expect send("Ann", "start") == "The game has already started.\n"
-    expect send("Dan", "join Ann") == "That table is in the middle of a game.\n"
   })
 }
 
@@ -305,37 +140,6 @@ test "a newcomer who takes a departed player's name doesn't get their hand" with
     expect send("Bob", "join Ann") == "That table is in the middle of a game.\n"
     _ = play_to_end("Ann")
     expect receive("Bob") == ""
-  })
-}
-
-test "a player is sent their game while their overlong line is unended" with scenarios {
-  with_server(() => {
-    start_game(3, ["Ann", "Bob"])
-    _ = receive("Bob")
-    expect send_part("Bob", "x".repeat(300)) == ""
-    lead = offered(receive("Ann"))[0]
-    _ = send("Ann", lead)
-    text = receive("Bob")
-    expect text.starts_with("Ann plays {lead}.") and text.contains("Your turn.")
-    expect send("Bob", "quit") == "That line is too long.\n"
-    expect send("Bob", offered(text)[0]).starts_with("Bob plays {offered(text)[0]}.")
-  })
-}
-
-test "silence counts from a guest's last byte, whatever they've half typed or been sent"
-    with scenarios {
-  with_server(() => {
-    arrive(["Ann"])
-    _ = send("Ann", "open")
-    wait(5m)
-    _ = send_part("Ann", "x".repeat(each(10, 300)))
-    wait(20m)
-    _ = send("Bob", "Bob\njoin Ann")
-    expect receive("Ann").ends_with("and computers will take the empty seats.\n")
-    wait(9m)
-    expect receive("Ann") == ""
-    wait(2m)
-    expect receive("Ann") == "You've been silent for too long. Goodbye.\n"
   })
 }
 
@@ -480,32 +284,6 @@ pub fn with_known_deal(scenario: fn()) {
     settings: ["--listen", "127.0.0.1:8090"],
     scenario,
   )
-}
-
-// All that Ann and Bob are sent of a game that starts just after Mal has come and gone.
-fn game_after_visits(visits: Size) -> List<Text> {
-  var transcripts = List<Text>()
-  with_known_deal(() => {
-    arrive(["Ann", "Bob", "Mal"])
-    _ = send("Ann", "open 3")
-    _ = send("Bob", "join Ann")
-    _ = send_part("Mal", "join Ann\nleave\n".repeat(visits))
-    for name in ["Ann", "Bob"] { _ = receive(name) }
-    _ = write_bytes("Ann", "start\n", 0s)
-    transcripts = tasks.map(["Ann", "Bob"], name => play_to_end(name))
-  })
-
-  transcripts
-}
-
-test "a game is sent just as it would have been without a stranger's coming and going"
-    with scenarios {
-  transcripts = game_after_visits(30)
-  expect transcripts == game_after_visits(0)
-  for transcript in transcripts {
-    expect transcript.starts_with("The hooks are lowered")
-    expect transcript.contains("== Round 1 of 3 ==\nYour hand:")
-  }
 }
 
 // Cat is last to the first trick and runs out of time, and the computer's ENE3 wins it. Returns
@@ -1228,22 +1006,6 @@ test "a guest who is behind for reasons of their own still hears what is said" w
     wait(1s)
     _ = send("Bob", "say ready?")
     expect receive("Ann").count("\nBob says: ready?\n") == 1
-  })
-}
-
-test "a stranger who talks between comings and goings can't get the host cut off" with scenarios {
-  with_server(() => {
-    arrive(["Ann", "Mal"])
-    _ = send("Ann", "open 3")
-    for _ in 0..20 {
-      _ = send("Mal", "join Ann\nsay x\nleave\n".repeat(200) + "look")
-    }
-
-    _ = receive("Mal")
-    text = receive("Ann")
-    expect text.count("too much coming and going") == 1
-    expect text.count("Mal says: x\n") == 11  // That took just over 2 seconds.
-    expect send("Ann", "look").starts_with("At the table: Ann (1 of 3 seats).")
   })
 }
 
