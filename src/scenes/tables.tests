@@ -3,6 +3,7 @@ import tasks
 import server/scenarios { close, wait }
 import ../main { with_server }
 import ./helpers/client { receive, send }
+import ./helpers/expected { no_free_seat }
 import ./helpers/steps { arrive }
 
 test "guests find, join and leave a table, which closes when it's empty" with scenarios {
@@ -42,7 +43,8 @@ test "when three guests race for two seats, one is turned away" with scenarios {
     replies =
       simulate(only: [], () => tasks.map(["Bob", "Cat", "Dan"], name => send(name, "join Ann")))
     expect replies.count(reply => reply == "That table is full.\n") == 1
-    expect send("Ann", "tables").contains("(3 of 3 seats).\n")
+    expect receive("Ann").ends_with("(3 of 3 seats).\nAnn can type start.\n")
+    expect send("Ann", "tables") == no_free_seat
   })
 }
 

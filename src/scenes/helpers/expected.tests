@@ -4,6 +4,8 @@ pub const greeting = "~ Fishing for Weathervanes ~\nWhat is your name, monarch?\
 pub const replaced = "You've come back on another connection. Goodbye.\n"
 pub const shutting_down = "The server is shutting down. Goodbye.\n"
 
+pub const no_free_seat = "No table has a free seat. Type open to make one.\n"
+
 pub const no_seat = "No seat is held for that code.\n"
 pub const type_back = "To get your seat back, type back and then that code.\n"
 pub const keep_code = "Keep your code to yourself.\n"
