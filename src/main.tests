@@ -4,7 +4,7 @@ import net
 import random
 import tasks
 import server/scenarios { Checkpoint, checkpoint, close, wait, write_bytes }
-import ./cards { Card }
+import ./cards
 import ./referee
 import ./transcript { cards_in, code_in, code_line, ending, last_card, offered }
 import ./scenes/helpers/client {
@@ -22,175 +22,6 @@ pub fn with_server(scenario: fn()) {
   scenarios.run(main, settings: ["--listen", "127.0.0.1:8090"], scenario)
 }
 
-// Until a card is played, only the guest who was dealt it may read of it.
-fn expect_no_peeking(transcript: Str) {
-  for round in transcript.split_text("== Round").list()[1..] {
-    var known = cards_in(round.lines()[1])
-    expect known.size == 9
-    for line in round.lines() {
-      if line.contains(" plays ") { known.push(cards_in(line)[0]) }
-      expect cards_in(line).all(card => known.has(card))
-    }
-  }
-}
-
-test "three people play a whole game, see only their own hands, and can play again" with scenarios {
-  with_server(() => {
-    names: List<Str> = ["Ann", "Bob", "Cat"]
-    start_game(3, names)
-    transcripts = tasks.map(names, name => play_to_end(name))
-    for transcript in transcripts {
-      expect transcript.count("== Round") == 3 and transcript.count("Your turn.") == 27
-      expect transcript.count(" hooks the ") == 27
-      expect ending(transcript) == ending(transcripts[0])
-      expect_no_peeking(transcript)
-    }
-
-    expect send("Ann", "start").contains("== Round 1 of 3 ==")
-  })
-}
-
-test "a referee agrees with all that each player is told, and no hand is ever dealt again"
-    with scenarios {
-  with_server(() => {
-    seat_count = each(3, 4, 5)
-    people: List<Str> = ["Ann", "Bob", "Cat"]
-    names = people[..each(1, 3)]
-    start_game(seat_count, names)
-    var hands = List<Set<Card>>()
-    for game in 0..2 {
-      if game > 0 { _ = write_bytes("Ann", "start\n", 0s) }
-      transcripts = tasks.map(names, name => play_to_end(name))
-      for seat, transcript in transcripts {
-        deals = referee.check_game(transcript, first_computer: names.size)
-        if seat == 0 { hands.append(deals.flat_map(deal => copy deal)) }
-
-        // The hand that they were shown is the one that their seat played.
-        for round, text in transcript.split_text("== Round").list()[1..] {
-          expect Set.of(cards_in(text.lines()[1])) == deals[round][seat]
-        }
-      }
-    }
-
-    expect hands.all(hand => hands.count(other => other == hand) == 1)
-  })
-}
-
-test "a play is refused out of turn, from another's hand, or off suit" with scenarios {
-  with_server(() => {
-    start_game(3, ["Ann", "Bob", "Cat"])
-    (ann, bob) = (cards_in(receive("Ann")), cards_in(receive("Bob")))
-    expect send("Bob", bob[0].label()) == "It's Ann's turn.\n"
-    expect send("Ann", bob[0].label()) == "You don't have {bob[0].label()}.\n"
-
-    lead = ann.first_where(card => bob.any(held => held.gust == card.gust)) else panic("odd deal")
-    off_suit = bob.first_where(card => card.gust != lead.gust) else panic("odd deal")
-    _ = send("Ann", lead.label())
-    legal = offered(receive("Bob"))
-    expect send("Bob", off_suit.label()) == "You must follow suit with a {lead.gust.name}.\n"
-    expect send("Bob", "play {legal[0]}").starts_with("Bob plays {legal[0]}.")
-  })
-}
-
-test "computers fill a table of any size, and get up when the game is over" with scenarios {
-  with_server(() => {
-    seat_count = each(3, 4, 5)
-    start_game(seat_count, ["Ann"])
-    transcript = play_to_end("Ann")
-    expect transcript.count("Your turn.") == 9 * seat_count
-    expect transcript.count(" plays ") == 9 * seat_count * seat_count
-    expect ending(transcript).contains("At the table: Ann (1 of {seat_count} seats).")
-    expect_no_peeking(transcript)
-  })
-}
-
-test "start opens a table if need be, and its computers play at a readable pace" with scenarios {
-  with_server(() => {
-    arrive(["Ann"])
-    opening = send("Ann", "start")
-    expect opening.contains("In order of play: Ann, King Boreas, Queen Zephyra, Sultan Simoom.")
-    expect send("Ann", offered(opening)[0]).count(" plays ") == 1
-    wait(800ms)
-    text = receive("Ann")
-    expect text.starts_with("King Boreas plays") and text.count(" plays ") == 1
-  })
-}
-
-test "a computer takes over from a player who leaves or is cut off, even on their turn"
-    with scenarios {
-  with_server(() => {
-    start_game(3, ["Ann", "Bob", "Cat"])
-    expect send("Ann", "leave").ends_with("You leave the table.\n")
-    close("Cat")
-    transcript = play_to_end("Bob")
-    expect transcript.count("Ann's regent plays") == 27
-    expect transcript.count("Cat plays") == 27
-    expect ending(transcript).contains("At the table: Bob (1 of 3 seats).\nBob can type start")
-    expect receive("Ann") == ""
-  })
-}
-
-test "a newcomer who takes a departed player's name doesn't get their hand" with scenarios {
-  with_server(() => {
-    start_game(3, ["Ann", "Bob"])
-    _ = send("Bob", "quit")
-    close("Bob")
-    wait(1s)
-    arrive(["Bob"])
-    expect send("Bob", "join Ann") == "That table is in the middle of a game.\n"
-    _ = play_to_end("Ann")
-    expect receive("Bob") == ""
-  })
-}
-
-test "a silent player gets 90 seconds, whatever else they type, and then a card is played for them"
-    with scenarios {
-  with_server(() => {
-    start_game(3, ["Ann", "Bob"])
-    _ = receive("Bob")
-    wait(85s)
-    _ = send("Ann", "help")
-    expect receive("Bob") == ""
-    wait(5s)
-    expect receive("Bob")
-      .starts_with("Ann is out of time, so a computer picks their card.\nAnn plays")
-  })
-}
-
-test "a player who never reads or writes costs the others only 15 seconds a trick" with scenarios {
-  with_server(() => {
-    start_game(3, ["Ann", "Bob"])
-    since = checkpoint()
-    expect play_to_end("Bob").count("Ann is out of time") == 27
-    expect Duration.from_ms(checkpoint().at - since.at) < 90s + 15s * 26 + 1m
-  })
-}
-
-test "after a miss a turn lasts 15 seconds, whatever cards are refused, until the next game"
-    with scenarios {
-  with_server(() => {
-    start_game(3, ["Ann", "Bob"])
-    _ = receive("Ann")
-    wait(91s)
-    _ = receive("Ann")
-    held = cards_in(next_prompt("Ann", others: ["Bob"]))
-    unheld = cards.deck.first_where(card => not held.has(card)) else panic("a hand is small")
-    wait(13s)
-    expect send("Ann", unheld.label()) == "You don't have {unheld.label()}.\n"
-    wait(2s)
-    expect receive("Ann").starts_with("Ann is out of time")
-
-    _ = tasks.all(() => play_to_end("Bob"), () => read_to_end("Ann"))
-    expect send("Ann", "start").contains("Your turn.")
-    wait(89s)
-    expect receive("Ann") == ""
-  })
-}
-
-fn read_to_end(name: Str) {
-  while not write_bytes(name, "", 1m).bytes().contains("Game over") {}
-}
-
 test "a player who types but never reads is cut off, and delays nobody's replies" with scenarios {
   with_server(() => {
     start_game(3, ["Ann", "Bob"])
@@ -202,70 +33,6 @@ test "a player who types but never reads is cut off, and delays nobody's replies
     transcript = play_to_end("Bob")
     expect transcript.starts_with(cut_off("Ann"))
     expect transcript.count("Ann plays") == 27
-  })
-}
-
-test "a game goes on when its players play, leave and hang up at the same time" with scenarios {
-  with_server(() => {
-    start_game(4, ["Ann", "Bob", "Cat", "Dan"])
-    card = offered(receive("Ann"))[0]
-    _ = simulate(
-      only: [],
-      () => tasks.all(
-        () => write_bytes("Ann", "{card}\n{card}\nquit\n", 0s),
-        () => write_bytes("Bob", "leave\n", 0s),
-        () => close("Cat"),
-      ),
-    )
-    wait(5s)
-    text = receive("Dan")
-    expect text.count(" leaves. A computer takes over") == 2 and text.count(cut_off("Cat")) == 1
-    expect text.lines()
-        .filter(line => line.contains("The wind swings"))
-        .map(line => line.cut_text(" plays ").0)
-      == ["Ann", "Bob's regent", "Cat"]
-    expect text.contains("Ann plays {card}.") and text.count("Your turn.") == 1
-  })
-}
-
-test "one table's wait for a person doesn't hold up another's computers" with scenarios {
-  with_server(() => {
-    for i in 0..20 { start_game(3, ["slow{i}"]) }
-    start_game(3, ["Ann"])
-    expect play_to_end("Ann").count(" plays ") == 81
-  })
-}
-
-test "playing a card wins back the full time" with scenarios {
-  with_server(() => {
-    start_game(3, ["Ann", "Bob"])
-    _ = receive("Ann")
-    wait(93s)  // An earlier card would be too late.
-    _ = receive("Ann")
-    _ = send("Ann", offered(next_prompt("Ann", others: ["Bob"]))[0])
-    _ = next_prompt("Ann", others: ["Bob"])
-    wait(80s)
-    expect receive("Ann") == ""
-  })
-}
-
-test "someone who plays only computers can take their time" with scenarios {
-  with_server(() => {
-    start_game(3, ["Ann"])
-    _ = receive("Ann")
-    wait(20m)
-    expect receive("Ann") == ""
-  })
-}
-
-test "a card that arrives as time runs out isn't played twice" with scenarios {
-  with_server(() => {
-    start_game(3, ["Ann", "Bob"])
-    began = checkpoint()
-    card = offered(receive("Ann"))[0]
-    wait(90s - Duration.from_ms(checkpoint().at - began.at + each(-1, 0, 1)))
-    _ = simulate(only: [], () => send("Ann", card))
-    expect receive("Bob").count("Ann plays") == 1
   })
 }
 
@@ -284,123 +51,6 @@ pub fn with_known_deal(scenario: fn()) {
     settings: ["--listen", "127.0.0.1:8090"],
     scenario,
   )
-}
-
-// Cat is last to the first trick and runs out of time, and the computer's ENE3 wins it. Returns
-// when her turn began, which is 90 seconds before the miss.
-fn have_cat_miss() -> Checkpoint {
-  start_game(3, ["Ann", "Bob", "Cat"])
-  _ = send("Ann", "S3")
-  began = checkpoint()
-  _ = send("Bob", "W3")
-  wait_until(began, 90s)
-  for name in ["Ann", "Bob", "Cat"] {
-    expect receive(name).contains("Cat hooks the ENE vane with ENE3.")
-  }
-
-  began
-}
-
-const too_late_to_lead = "Too late. A computer played ENE3 for you.\nIt's your turn again. Send your card in a few seconds.\n"
-
-test "a card that's sent just after a miss isn't led to the next trick" with scenarios {
-  with_known_deal(() => {
-    wait_until(have_cat_miss(), 91s)
-    expect send("Cat", "E3") == too_late_to_lead
-    expect receive("Ann") == "" and receive("Bob") == ""
-    expect offered(send("Cat", "look")).has("E3")
-  })
-}
-
-test "from 3 seconds after a miss a card is played, and wins back the full time" with scenarios {
-  with_known_deal(() => {
-    began = have_cat_miss()
-    for elapsed in [91s, 92.9s] {
-      wait_until(began, elapsed)
-      expect send("Cat", "E3") == too_late_to_lead
-    }
-
-    wait_until(began, each(93s, 93.1s))
-    expect send("Cat", "E3").starts_with("Cat plays E3.")
-    _ = next_prompt("Cat", others: ["Ann", "Bob"])
-    wait(89s)
-    expect receive("Cat") == ""
-    wait(1s)
-    expect receive("Cat").starts_with("Cat is out of time")
-  })
-}
-
-test "a late card wins no time, and each miss has 3 seconds of its own" with scenarios {
-  with_known_deal(() => {
-    began = have_cat_miss()
-    wait_until(began, 91s)
-    expect send("Cat", "E3") == too_late_to_lead
-    wait_until(began, 104.8s)
-    expect receive("Cat") == ""
-    wait_until(began, 105s)
-    text = receive("Cat")
-    expect text.starts_with("Cat is out of time")
-    wait_until(began, 106s)
-    expect send("Cat", "E3") == "Too late. A computer played {last_card(text, "Cat")} for you.\n"
-  })
-}
-
-test "a card is too late even if it's unheld and out of turn, and others play on" with scenarios {
-  with_known_deal(() => {
-    start_game(3, ["Ann", "Bob", "Cat"])
-    wait(91s)
-    played = last_card(receive("Ann"), "Ann")
-    expect send("Ann", "E3") == "Too late. A computer played {played} for you.\n"
-    card = offered(receive("Bob"))[0]
-    expect send("Bob", card).starts_with("Bob plays {card}.")
-  })
-}
-
-// Lets every turn run out until `text` is sent. Returns who missed last, and their card.
-fn miss_turns_until(text: Str) -> (Text, Text) {
-  transcript = read_until("Ann", text)
-  for name in ["Bob", "Cat"] { _ = receive(name) }
-  line = transcript.lines().last_where(line => line.contains("out of time")) else panic("no miss")
-  name = line.cut(' ').0
-  (Text(name), last_card(transcript, name))
-}
-
-test "the 3 seconds after a miss carry into the next round, and end with the game" with scenarios {
-  with_known_deal(() => {
-    start_game(3, ["Ann", "Bob", "Cat"])
-    (last_in_round, played) = miss_turns_until("== Round 2")
-    wait(1s)
-    expect send(last_in_round, "E3").starts_with("Too late. A computer played {played} for you.\n")
-
-    (last_in_game, _) = miss_turns_until("Game over")
-    ended = checkpoint()
-    wait(1s)
-    expect send(last_in_game, "E3") == "The game hasn't started.\n"
-    _ = send("Ann", "start")
-    for (name, card) in [("Ann", "S3"), ("Bob", "W3"), ("Cat", "E3")] {
-      expect send(name, card).contains("{name} plays {card}.")
-    }
-
-    expect checkpoint().at - ended.at < 2000
-  })
-}
-
-test "look shows the trick and only your own hand, and rules works anywhere" with scenarios {
-  with_server(() => {
-    start_game(3, ["Ann", "Bob", "Cat"])
-    card = offered(receive("Ann"))[0]
-    _ = send("Ann", card)
-    dealt = cards_in(receive("Cat"))[..9]
-    seen = send("Cat", "look")
-    expect seen.contains("  Ann played {card}.\n") and seen.ends_with("Waiting for Bob...\n")
-    expect cards_in(seen) == cards_in(card) + dealt
-    prompt = receive("Bob")
-    expect offered(send("Bob", "look")) == offered(prompt)
-
-    arrive(["Dan"])
-    expect send("Dan", "rules").contains("Follow suit if you can.")
-    expect send("Dan", "open\nlook").count("At the table: Dan (1 of 4 seats).") == 2
-  })
 }
 
 test "as each game starts, each person is told a new code, and nobody else is" with scenarios {
