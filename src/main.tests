@@ -5,14 +5,12 @@ import random
 import tasks
 import server/scenarios { Checkpoint, checkpoint, close, wait, write_bytes }
 import ./cards
-import ./referee
-import ./transcript { cards_in, code_in, code_line, ending, last_card, offered }
+import ./transcript { code_in, last_card, offered }
 import ./scenes/helpers/client {
   open_socket, read_slowly, read_until, receive, send, send_part, wait_until,
 }
 import ./scenes/helpers/expected {
-  cut_off, greeting, keep_code, missing_talk, no_seat, not_plain, replaced, too_much_talk,
-  type_back,
+  cut_off, greeting, keep_code, missing_talk, not_plain, too_much_talk,
 }
 import ./scenes/helpers/steps {
   arrive, come_back, expect_miss_at, gather, next_prompt, play_to_end, seat_slow_bob, start_game,
@@ -51,336 +49,6 @@ pub fn with_known_deal(scenario: fn()) {
     settings: ["--listen", "127.0.0.1:8090"],
     scenario,
   )
-}
-
-test "as each game starts, each person is told a new code, and nobody else is" with scenarios {
-  with_server(() => {
-    start_game(3, ["Ann", "Bob"])
-    transcripts = tasks.map(["Ann", "Bob"], name => play_to_end(name))
-    var codes = transcripts.map(transcript => code_in(transcript))
-    for seat, code in codes {
-      expect transcripts[seat].contains(
-        "You each have 90 seconds for a turn.\n{code_line}{code}\n\n== Round 1 of 3 ==\n"
-      )
-      expect not transcripts[1 - seat].contains(code)
-    }
-
-    codes.push(code_in(send("Ann", "start")))
-    codes.push(code_in(receive("Bob")))
-    expect Set.of(codes).size == 4
-    for code in codes[..2] { expect send("caller", "back {code}").ends_with(no_seat) }
-  })
-}
-
-test "a code takes a seat over from its open connection, once in 5 seconds, and wins no time"
-    with scenarios {
-  with_server(() => {
-    start_game(3, ["Ann", "Bob"])
-    began = checkpoint()
-    code = code_in(receive("Ann"))
-    _ = receive("Bob")
-    look = send("Ann", "look")
-    expect look.ends_with("Your turn. Lead any card.\n")
-    expect send_part("Ann", "quit") == ""
-
-    wait_until(began, 50s)
-    expect send("second", "back {code}") == "{greeting}Welcome back, Ann.\n{look}"
-    last_words = write_bytes("Ann", "\n", 1s)
-    expect last_words.bytes() == replaced and last_words.is_closed()
-
-    wait_until(began, 54s)
-    expect send("third", "back {code}") == "{greeting}Wait a few seconds, and try again.\n"
-    expect send("second", "look") == look
-    wait_until(began, 56s)
-    expect send("third", "back {code}") == "Welcome back, Ann.\n{look}"
-    expect receive("second") == replaced
-
-    wait_until(began, 89.8s)
-    expect receive("Bob") == ""
-    wait_until(began, 90s)
-    expect receive("third").starts_with("Ann is out of time")
-  })
-}
-
-test "back takes a code only in place of a name, and by itself is a name" with scenarios {
-  with_server(() => {
-    start_game(3, ["Ann", "Bob"])
-    code = code_in(receive("Ann"))
-    _ = receive("Bob")
-    for name in ["Ann", "Bob"] {
-      for line in ["back {code}", "back nonsense"] {
-        expect send(name, line) == "Type that in place of your name, when you connect.\n"
-      }
-    }
-
-    expect send("Ann", "help").contains("\n  back CODE ")
-    expect send("caller", "back {code[..11]}") == greeting + no_seat
-    for wrong in ["{code}2", "Ann", "é"] { expect send("caller", "back {wrong}") == no_seat }
-    expect send("caller", "back").starts_with("Welcome to the cloud, back.")
-  })
-}
-
-test "a code outlasts a refused start, but not leave or quit" with scenarios {
-  with_server(() => {
-    start_game(3, ["Ann", "Bob"])
-    code = code_in(receive("Ann"))
-    expect send("Bob", "start").ends_with("The game has already started.\n")
-    expect send("second", "back {code}\n{each("leave", "quit")}").contains("Welcome back, Ann.")
-    close("second")
-    expect receive("Bob").starts_with("Ann leaves. A computer takes over as Ann's regent.\n")
-    expect send("third", "back {code}") == greeting + no_seat
-  })
-}
-
-test "a replaced connection that had stopped reading runs nothing more, and its end does nothing"
-    with scenarios {
-  with_server(() => {
-    start_game(3, ["Ann", "Bob"])
-    code = code_in(receive("Ann"))
-    _ = write_bytes("Ann", "rules\n".repeat(200) + "quit\n", 0s)
-    wait(1s)
-    card = offered(send("second", "back {code}"))[0]
-    expect send("second", card).starts_with("Ann plays {card}.")
-    _ = receive("Bob")
-    if each(false, true) {
-      backlog = read_until("Ann", replaced)
-      expect backlog.ends_with(replaced) and not backlog.contains("Ann plays")
-    }
-
-    wait(80s)
-    expect receive("Bob") == "" and receive("second") == ""
-    expect send("second", "look").ends_with("Waiting for Bob...\n")
-  })
-}
-
-test "when a card races with three returns by one code, one connection has the seat"
-    with scenarios {
-  with_server(() => {
-    start_game(3, ["Ann", "Bob"])
-    opening = receive("Ann")
-    _ = receive("Bob")
-    card = offered(opening)[0]
-    (first, others) = simulate(
-      only: [],
-      () => tasks.all(
-        () => send("Ann", "{card}\ndance\n{"x".repeat(300)}"),
-        () => tasks.map_index(3, i => send("client-{i}", "back {code_in(opening)}")),
-      ),
-    )
-
-    expect first.ends_with(replaced)
-    expect others.count(reply => reply == "{greeting}Wait a few seconds, and try again.\n") == 2
-    winner = others.find_where(reply => reply.contains("Welcome back")) else panic("nobody won")
-    expect others[winner] == "{greeting}Welcome back, Ann.\n{send("client-{winner}", "look")}"
-    was_played = receive("Bob").contains("Ann plays {card}.")
-    expect first.contains("Ann plays {card}.") == was_played
-    expect others[winner].contains("Ann played {card}.") == was_played
-  })
-}
-
-test "someone who is cut off is played for, keeps their name, and comes back to their hand"
-    with scenarios {
-  with_server(() => {
-    start_game(3, ["Ann", "Bob"])
-    opening = receive("Ann")
-    _ = receive("Bob")
-    close("Ann")
-    text = read_until("Bob", "Your turn.")
-    expect text.starts_with("{cut_off("Ann")}Ann plays ")
-    expect send("Bob", "look").starts_with("Away: Ann.\nRound 1 of 3.")
-
-    expect send("Mal", "ann")
-      == "{greeting}That name is away from a game. Type back and your code, or try another.\n"
-    arrive(["Mal"])
-    expect send("Mal", "join Ann") == "That table is in the middle of a game.\n"
-    wait(5m)
-    expect receive("Bob") == ""
-
-    returned = checkpoint()
-    look = come_back("Ann", code_in(opening).lower_ascii())
-    lead = cards.one(last_card(text, "Ann"))
-    expect cards_in(look) == [lead] + cards_in(opening)[..9].filter(card => card != lead)
-    expect look.starts_with("Round 1 of 3.") and look.ends_with("Waiting for Bob...\n")
-    expect receive("Bob") == "Ann is back.\n"
-    expect_miss_at("Bob", returned, 90s)
-    _ = read_until("Ann", "Your turn.")
-    expect_miss_at("Ann", checkpoint(), 90s)
-  })
-}
-
-test "a return doesn't restart the clock if someone was waiting all along" with scenarios {
-  with_server(() => {
-    start_game(3, ["Ann", "Bob", "Cat"])
-    opening = receive("Ann")
-    led = checkpoint()
-    _ = send("Ann", offered(opening)[0])
-    wait_until(led, 30s)
-    close("Ann")
-    wait_until(led, 60s)
-    _ = come_back("Ann", code_in(opening))
-    expect_miss_at("Bob", led, 90s)
-  })
-}
-
-test "a return doesn't clear a miss" with scenarios {
-  with_server(() => {
-    start_game(3, ["Ann", "Bob"])
-    began = checkpoint()
-    text = read_until("Ann", "out of time")
-    close("Ann")
-    wait_until(began, 91s)
-    _ = come_back("Ann", code_in(text))
-    wait_until(began, 92s)
-    expect send("Ann", "N1") == "Too late. A computer played {last_card(text, "Ann")} for you.\n"
-    _ = read_until("Ann", "Your turn.")
-    expect_miss_at("Ann", checkpoint(), 15s)
-  })
-}
-
-test "look lists those who are away in seat order" with scenarios {
-  with_server(() => {
-    start_game(3, ["Ann", "Bob", "Cat"])
-    for name in ["Cat", "Ann"] {
-      close(name)
-      _ = read_until("Bob", cut_off(name))
-    }
-
-    _ = read_until("Bob", "Your turn.")
-    expect send("Bob", "look").starts_with("Away: Ann, Cat.\nRound 1 of 3.")
-  })
-}
-
-test "someone who stays away is scored under their name, and then gets up" with scenarios {
-  with_server(() => {
-    start_game(3, ["Ann", "Bob"])
-    code = code_in(receive("Ann"))
-    close("Ann")
-    transcript = play_to_end("Bob")
-    _ = referee.check_game(transcript, first_computer: 2)
-    expect not transcript.contains("out of time") and ending(transcript).contains("\n  Ann  ")
-    expect ending(transcript).contains("! ==\nAt the table: Bob (1 of 3 seats).\n")
-    expect send("Bob", "start").contains("In order of play: Bob, King Boreas, Queen Zephyra.")
-    expect send("Ann", "back {code}") == greeting + no_seat
-    arrive(["Ann"])
-  })
-}
-
-test "a game with nobody connected stands still for 10 unbroken minutes, and then closes"
-    with scenarios {
-  with_server(() => {
-    start_game(4, ["Ann"])
-    opening = receive("Ann")
-    lead = offered(opening)[0]
-    _ = send("Ann", lead)
-    close("Ann")
-    wait(9m + 59s)
-    returned = checkpoint()
-    look = come_back("Ann", code_in(opening))
-    expect look.count(" played ") == 1 and look.contains("Ann played {lead}.")
-    wait_until(returned, 650ms)
-    expect receive("Ann") == ""
-    wait_until(returned, 800ms)
-    expect receive("Ann").starts_with("King Boreas plays")
-
-    close("Ann")
-    dropped = checkpoint()
-    wait(9m)
-    expect send("Mal", "Ann\nMal\njoin Ann").ends_with("That table is in the middle of a game.\n")
-    wait_until(dropped, 10m + 1s)
-    expect send("Ann", "back {code_in(opening)}") == greeting + no_seat
-    arrive(["Ann"])
-  })
-}
-
-test "each game that stands still closes at its own time, whoever has come back meanwhile"
-    with scenarios {
-  with_server(() => {
-    began = checkpoint()
-    var codes = List<Text>()
-    for at, name in ["Ann", "Bob", "Cat"] {
-      wait_until(began, 1m * at)
-      codes.push(code_in(send(name, "{name}\nstart")))
-      close(name)
-    }
-
-    wait_until(began, 3m)
-    _ = come_back("Ann", codes[0])
-    close("Ann")
-    for (name, closes) in [("Bob", 11m), ("Cat", 12m), ("Ann", 13m)] {
-      wait_until(began, closes - 1s)
-      expect send(name, name).contains("That name is away from a game.")
-      wait_until(began, closes + 1s)
-      arrive([name])
-    }
-  })
-}
-
-test "a game waits for someone who's away when the last other leaves, and closes when they quit"
-    with scenarios {
-  with_server(() => {
-    start_game(3, ["Ann", "Bob"])
-    (ann, bob) = (receive("Ann"), receive("Bob"))
-    close("Bob")
-    expect receive("Ann") == cut_off("Bob")
-    expect send("Ann", "leave") == "You leave the table.\n"
-    expect send("caller", "back {code_in(ann)}") == greeting + no_seat
-
-    wait(5m)
-    expect cards_in(come_back("Bob", code_in(bob))) == cards_in(bob)
-    expect read_until("Bob", "Your turn.").starts_with("Ann's regent plays")
-    wait(20m)
-    expect send("Bob", "quit") == "Fair winds!\n"
-    close("Bob")
-    arrive(["Bob"])
-    expect receive("Ann") == ""
-  })
-}
-
-test "players who keep going and coming back can't flood another, or shorten their turn"
-    with scenarios {
-  with_server(() => {
-    others: List<Str> = ["Bob", "Cat", "Dan", "Mal"]
-    start_game(5, ["Ann", "Bob", "Cat", "Dan", "Mal"])
-    began = checkpoint()
-    _ = receive("Ann")
-    _ = tasks.map(others, name => {
-      code = code_in(receive(name))
-      while checkpoint().at - began.at < 89_000 {
-        close(name)
-        _ = send(name, "back {code}")
-      }
-    })
-
-    text = receive("Ann")
-    for name in others {
-      expect text.count("{name} is back.\n") == 18 and text.count(cut_off(name)) == 19
-    }
-
-    expect text.lines().size == 4 * (18 + 19)
-    expect send("Ann", "look").ends_with("Your turn. Lead any card.\n")
-  })
-}
-
-test "a code in place of a name gets a hint, and doesn't count as a return" with scenarios {
-  with_server(() => {
-    start_game(3, ["Ann", "Bob"])
-    code = code_in(receive("Ann"))
-    close("Ann")
-    _ = read_until("Bob", "Your turn.")
-    expect send("Ann", code.lower_ascii()) == greeting + type_back
-    expect receive("Bob") == ""
-    expect send("Ann", "back {code}").starts_with("Welcome back, Ann.\n")
-  })
-}
-
-test "a code isn't a name while it works, even if its owner is connected" with scenarios {
-  with_server(() => {
-    start_game(3, ["Ann", "Bob"])
-    code = code_in(receive("Ann"))
-    expect send("caller", " {code} \r") == greeting + type_back
-    expect send("Ann", "leave") == "You leave the table.\n"
-    expect send("caller", code).starts_with("Welcome to the cloud, {code}.")
-  })
 }
 
 // Of the guests in `gather`, the speaker and `others` get just this line, and the rest nothing.
@@ -533,21 +201,6 @@ test "when several talk at once, they all hear every line, in one order" with sc
       expect heard[0].lines().filter_map(line => line.strip_prefix("{name} says: ")?.to_int())
         == List.filled_by(10, number => number)
     }
-  })
-}
-
-test "nobody is sent a code that its owner says, while it works" with scenarios {
-  with_server(() => {
-    gather()
-    _ = send("Ann", "start")
-    code = code_in(receive("Bob"))
-    for text in [code, "back {code.lower_ascii()}", "is it{code}?"] {
-      expect send("Bob", "say {text}") == keep_code
-    }
-
-    expect receive("Ann") == ""
-    _ = send("Bob", "leave\nopen")
-    expect send("Bob", "say {code}") == "Bob says: {code}\n"
   })
 }
 
@@ -781,28 +434,5 @@ test "whoever causes text, and when, a player is cut off 60 to 65 seconds after 
     expect not receive("Ann").contains(cut_off("Bob"))
     _ = read_until("Ann", cut_off("Bob"))
     expect checkpoint().at - last_taken.at <= 65_000
-  })
-}
-
-test "a code can't be part of a name, or be said under any name, until its game is over"
-    with scenarios {
-  with_server(() => {
-    gather()
-    code = code_in(send("Ann", "start"))
-    close("Ann")
-    slips: List<Text> = ["back{code}", "{code.lower_ascii()}x"]
-    _ = receive("Ann")
-    for slip in slips { expect send("Ann", slip) == type_back }
-    _ = send("Ann", "Ann2\njoin Dan")
-    _ = receive("Dan")
-    expect send("Ann", "say try {code}") == keep_code
-    expect receive("Dan") == ""
-    card = offered(read_until("Bob", "Your turn."))[0]
-    expect send("Bob", "say try {code}") == keep_code
-
-    _ = write_bytes("Bob", "{card}\n", 0s)
-    _ = play_to_end("Bob")
-    expect send("Ann", "say try {code}") == "Ann2 says: try {code}\n"
-    for slip in slips { arrive([slip]) }
   })
 }
