@@ -3,8 +3,8 @@
 import server/scenarios
 import ./cards
 
-pub fn with_server(scenario: fn()) {
-  scenarios.run(main, settings: ["--listen", "127.0.0.1:8090"], scenario)
+pub fn with_server(options: [Str] = [], scenario: fn()) {
+  scenarios.run(main, settings: ["--listen", "127.0.0.1:8090"] + options, scenario)
 }
 
 // Every round has the same deal. The first seat's only gale is S3, the second's is W3, and the

@@ -6,10 +6,10 @@ fn told(before: Str, label: Str) -> Text {
   play(board.played(before), cards.one(label), board.played("{before} {label}"), names)
 }
 
-fn asked(played: Str, held: Str) -> List<Text> {
+fn asked(played: Str, held: Str, seated: [Text] = names) -> List<Text> {
   position = board.played(played)
   view = View { seat: position.turn(), hand: cards.of(held), board: position }
-  prompt(view, names).lines().map(line => Text(line))
+  prompt(view, seated).lines().map(line => Text(line))
 }
 
 test "a play names the card, the wind, and whoever wins the trick" {
@@ -40,6 +40,17 @@ test "a prompt lists only the legal cards, with what each would do" {
     "  NE2   wind to NE   dead on",
     "  S3    wind to ENE  5 points off the wind",
     "Your turn. Lead any card.",
+  ]
+}
+
+test "a prompt counts a single point, and warns of a tangle before the trick's last card" {
+  // Ann has hooked the NE vane, and leads in that wind.
+  seated: List<Text> = ["Cat", "Ann", "Bob"]
+  expect asked("E2 S2 N2", "NE1", seated)[1..3]
+    == ["Your chain: NE", "  NE1   wind to ENE  1 point off the wind"]
+  expect asked("E2 S2 N2  NE1", "N1 E1", seated)[2..4] == [
+    "  N1    wind to NE   Ann is closest, and risking a tangle",
+    "  E1    wind to E    you're closest",
   ]
 }
 

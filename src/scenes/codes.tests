@@ -78,6 +78,16 @@ test "a code isn't a name while it works, even if its owner is connected" with s
   })
 }
 
+test "a code in a line that's too long for a name gets the usual advice, and part of one is a name"
+    with scenarios {
+  with_server(() => {
+    code = code_in(send("Ann", "Ann\nstart"))
+    expect send("caller", "hello{code}")
+      == "{greeting}A name is 1 to 16 letters or digits, with no spaces. Try another.\n"
+    expect send("caller", code[..11]).starts_with("Welcome to the cloud, {code[..11]}.\n")
+  })
+}
+
 test "nobody is sent a code that its owner says, while it works" with scenarios {
   with_server(() => {
     gather()

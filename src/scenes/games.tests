@@ -1,11 +1,11 @@
 // Playing games, with people and with computers.
 import tasks
-import server/scenarios { close, wait, write_bytes }
+import server/scenarios { checkpoint, close, wait, write_bytes }
 import ../cards { Card }
 import ../main { with_server }
 import ../referee
-import ../transcript { cards_in, ending, offered }
-import ./helpers/client { receive, send }
+import ../transcript { cards_in, code_in, ending, offered }
+import ./helpers/client { open_socket, read_slowly, receive, send }
 import ./helpers/expected { cut_off }
 import ./helpers/steps { arrive, play_to_end, start_game }
 
@@ -97,6 +97,24 @@ test "look shows the trick and only your own hand, and rules works anywhere" wit
   })
 }
 
+test "look says that a hand is empty once its last card is played" with scenarios {
+  with_server(() => {
+    names: List<Str> = ["Ann", "Bob", "Cat"]
+    start_game(3, names)
+    var last = 0
+    for _ in 0..8 * 3 + 1 {
+      for name in names { _ = receive(name) }
+      looks = names.map(name => send(name, "look"))
+      last = looks.find_where(look => look.contains("Your turn.")) else panic("it's someone's turn")
+      _ = send(names[last], offered(looks[last])[0])
+    }
+
+    look = send(names[last], "look")
+    expect look.contains("-- Trick 9 of 9.")
+    expect look.ends_with("\nYour hand is empty.\nWaiting for {names[(last + 1) % 3]}...\n")
+  })
+}
+
 test "computers fill a table of any size, and get up when the game is over" with scenarios {
   with_server(() => {
     seat_count = each(3, 4, 5)
@@ -118,6 +136,23 @@ test "start opens a table if need be, and its computers play at a readable pace"
     wait(800ms)
     text = receive("Ann")
     expect text.starts_with("King Boreas plays") and text.count(" plays ") == 1
+  })
+}
+
+test "--pause sets the computers' pace, and someone alone hears of no time limit" with scenarios {
+  with_server(options: ["--pause", "200ms"], () => {
+    ann = open_socket("Ann\nstart\n")
+    opening = read_slowly(ann, 64 << 10, "Your turn.")
+    expect code_in(opening).size == 12 and not opening.contains("90 seconds")
+    _ = Net.write(ann, "{offered(opening)[0]}\n")
+    times = ["Ann", "King Boreas", "Queen Zephyra", "Sultan Simoom"].map(name => {
+      var received = List<u8>()
+      expect Net.read(ann, edit received, 4096) is :ok(_) and received.starts_with("{name} plays")
+      checkpoint().at
+    })
+
+    // The runtime may end a wait a millisecond late, so that several can share a wakeup.
+    for seat, at in times { expect 0 <= at - times[0] - 200 * seat <= 1 }
   })
 }
 

@@ -56,3 +56,12 @@ test "silence counts from a guest's last byte, whatever they've half typed or be
     expect receive("Ann") == "You've been silent for too long. Goodbye.\n"
   })
 }
+
+test "a blank line gets help" with scenarios {
+  with_server(() => {
+    arrive(["Ann"])
+    help = send("Ann", "help")
+    expect help.starts_with("Commands:\n")
+    for line in ["", "   "] { expect send("Ann", line) == help }
+  })
+}

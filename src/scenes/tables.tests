@@ -3,7 +3,7 @@ import tasks
 import server/scenarios { close, wait }
 import ../main { with_server }
 import ./helpers/client { receive, send }
-import ./helpers/expected { no_free_seat }
+import ./helpers/expected { no_free_seat, no_table }
 import ./helpers/steps { arrive }
 
 test "guests find, join and leave a table, which closes when it's empty" with scenarios {
@@ -19,6 +19,28 @@ test "guests find, join and leave a table, which closes when it's empty" with sc
     close("Bob")
     wait(1s)
     expect send("Ann", "tables").starts_with("No table has a free seat.")
+  })
+}
+
+test "a table is listed while it has a free seat and no game, and is joined by any name there"
+    with scenarios {
+  with_server(() => {
+    arrive(["Ann", "Bob", "Cat", "Dan"])
+    _ = send("Ann", "open 3")
+    _ = send("Bob", "join Ann")
+    expect send("Cat", "join Bob").starts_with("Cat sits down. At the table: Ann, Bob, Cat (3 of 3")
+    expect send("Dan", "tables") == no_free_seat
+    _ = send("Ann", "leave")
+    expect send("Dan", "tables") == "Tables with a free seat:\n  Bob, Cat (2 of 3 seats)\n"
+    _ = send("Bob", "start")
+    expect send("Dan", "tables") == no_free_seat
+  })
+}
+
+test "a guest with no table can't look or play" with scenarios {
+  with_server(() => {
+    arrive(["Ann"])
+    for line in ["look", "N1"] { expect send("Ann", line) == no_table }
   })
 }
 

@@ -4,7 +4,7 @@ import server/scenarios { checkpoint, close, wait, write_bytes }
 import ../main { with_known_deal, with_server }
 import ../transcript { code_in, last_card, offered }
 import ./helpers/client { receive, send, wait_until }
-import ./helpers/expected { cut_off, greeting, not_plain }
+import ./helpers/expected { cut_off, greeting, no_table, not_plain }
 import ./helpers/steps {
   arrive, come_back, expect_miss_at, gather, next_prompt, play_to_end, start_game,
 }
@@ -67,9 +67,7 @@ test "talk just after a miss isn't too late, and doesn't clear the miss" with sc
 test "only the speaker is told that they have no table, no text or no plain text" with scenarios {
   with_server(() => {
     gather()
-    for line in ["say hello", "say", "say \u{1b}"] {
-      expect send("Eve", line) == "You aren't at a table. Type help to see how to find one.\n"
-    }
+    for line in ["say hello", "say", "say \u{1b}"] { expect send("Eve", line) == no_table }
 
     expect send("Bob", "say   ") == "Say what?\n"
     for line in ["say hi\rAnn plays N1.", "say \u{1b}[2J", "say hi\t", "say\thi", "say hi\r\r"] {

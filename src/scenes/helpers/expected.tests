@@ -4,6 +4,7 @@ pub const greeting = "~ Fishing for Weathervanes ~\nWhat is your name, monarch?\
 pub const replaced = "You've come back on another connection. Goodbye.\n"
 pub const shutting_down = "The server is shutting down. Goodbye.\n"
 
+pub const no_table = "You aren't at a table. Type help to see how to find one.\n"
 pub const no_free_seat = "No table has a free seat. Type open to make one.\n"
 
 pub const no_seat = "No seat is held for that code.\n"
