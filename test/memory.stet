@@ -1,15 +1,15 @@
 // Tries the built server with little memory: ten people play computers while strangers use up all
-// the room that they can. PROGRAM has the server's path, and PORT has a free port.
+// the room that they can.
 import exec
 import io
 import net
 import random
-import settings
 import tasks
-import server/listener { Connection }
+import ./helpers/client { Client, call }
+import ./helpers/program
 
 fn main() {
-  port = settings.port("PORT") else panic("PORT isn't set")
+  port = program.free_port()
   check_refusal_to_start(port)
   check_games_go_on(port, 64, players => abandon_games(port, edit players))
   check_games_go_on(port, 96, players => {
@@ -22,35 +22,24 @@ fn main() {
   }
 }
 
-fn server_command(port: net.Port) -> exec.Command {
-  program = Env.get("PROGRAM") else panic("PROGRAM isn't set")
-  exec.any_program(program, ["--listen", "127.0.0.1:{port}", "--pause", "0s"])
-}
-
 fn check_refusal_to_start(port: net.Port) {
   start = exec.Start { settings: [exec.any_env("STET_MEMORY", "63M")] }
-  result = exec.run(server_command(port), start, timeout: 20s)
+  result = exec.run(program.command(["--listen", "127.0.0.1:{port}"]), start, timeout: 20s)
   if result.code() != 1 or not result.error.contains("needs at least 64 MB") {
     panic("the server didn't refuse to start")
   }
 }
 
 fn check_games_go_on<E>(port: net.Port, megabytes: Int, attack: fn(edit List<Client>) fails E) {
-  start = exec.Start {
-    output: :pipe,
-    error: :file("log", :truncate),
-    settings: [exec.any_env("STET_MEMORY", "{megabytes}M")],
-  }
-
-  :started(server) = exec.start(server_command(port), start) else panic("the server didn't start")
-  if Exec.stream(server, :output)?.next() is none { panic("the server didn't start") }
+  memory = exec.any_env("STET_MEMORY", "{megabytes}M")
+  server = program.start(port, exec.Start { error: :file("log", :truncate), settings: [memory] })
 
   Log.line("trying {megabytes} MB")
-  var players = List.filled_by(10, number => call(port, "player{number}\nstart\n"))
+  var players = List.filled_by(10, number => call(port, "player{number}\nstart\n", resets: true))
   attack(edit players)
   for edit player in players {
-    while player.play_turn() {}
-    player.connection.send("quit\n")
+    while player.play_turn() is :played {}
+    player.send("quit\n")
   }
 
   if exec.stop(server, :term, 5s) is not :exited(0) { panic("the server didn't stop") }
@@ -73,8 +62,8 @@ fn abandon_games(port: net.Port, edit players: List<Client>) {
 }
 
 fn start_and_drop(port: net.Port, name: Str) {
-  var client = call(port, "{name}\nstart\n")
-  _ = client.read_until("Your turn.")
+  var player = call(port, "{name}\nstart\n", resets: true)
+  _ = player.read_until("Your turn.")
 }
 
 // Leaves more games of all kinds than can stand still, and then brings more callers than can get
@@ -88,32 +77,33 @@ fn fill_up(port: net.Port, megabytes: Int, edit players: List<Client>) {
 
   crowd(port, megabytes * 3, edit players)
   if megabytes < 256 { return }
-  var owner = call(port, "back {codes[9_999]}\n")
+  var owner = call(port, "back {codes[9_999]}\n", resets: true)
   _ = owner.read_until("Welcome back")
 }
 
 // The host plays this many turns after the others have dropped. Returns the host's code.
 fn play_and_drop(port: net.Port, name: Str, people: Int, turns: Int) -> Text {
-  var host = call(port, "{name}\nopen 5\n")
-  _ = host.read_until("sits down")
+  var host = call(port, "{name}\nopen 5\n", resets: true)
+  _ = host.read_until("{name} sits down.")
   var others = List.filled_by(people - 1, seat => {
-    var other = call(port, "{name}seat{seat}\njoin {name}\n")
-    _ = other.read_until("sits down")
+    var other = call(port, "{name}seat{seat}\njoin {name}\n", resets: true)
+    _ = other.read_until("{name}seat{seat} sits down.")
     other
   })
 
-  host.connection.send("start\n")
-  line = host.read_until("type: back")
+  host.send("start\n")
+  code = host.read_code()
   others.clear()
   for _ in 0..turns { _ = host.play_turn() }
   _ = host.read_until("Your turn.")
-  Text(line.last_bytes(12))
+  code
 }
 
 // This many callers ask for far more than they read.
 fn crowd(port: net.Port, count: Size, edit players: List<Client>) {
   var callers = List.filled_by(count, number => {
-    socket = connect(port)
+    socket = net.connect("127.0.0.1", port)
+    Net.reset_on_close(socket)
 
     // This fails for some of those who are turned away.
     _ = Net.write(socket, "crowd{number}\n{"rules\n".repeat(5000)}")
@@ -131,46 +121,6 @@ fn crowd(port: net.Port, count: Size, edit players: List<Client>) {
 
 fn play_turns(edit players: List<Client>) {
   for edit player in players {
-    if not player.play_turn() { panic("a game ended early") }
-  }
-}
-
-unique type Client { socket: net.Conn, connection: Connection }
-
-// The connection is reset when it's dropped.
-fn connect(port: net.Port) -> net.Conn {
-  socket = net.connect("127.0.0.1", port)
-  Net.reset_on_close(socket)
-  socket
-}
-
-fn call(port: net.Port, lines: Str) -> Client {
-  socket = connect(port)
-  var connection = listener.wrap_outgoing(socket.id(), 20s)
-  connection.send(lines)
-  Client { socket, connection }
-}
-
-fn Client.read_line(edit self) -> Text { @connection.read_line(512).utf8_lossy() }
-
-// Returns the next line that contains `text`.
-fn Client.read_until(edit self, text: Str) -> Text {
-  loop {
-    line = @read_line()
-    if line.contains(text) { return line }
-  }
-}
-
-// Waits for a turn, and plays the first card on offer. Returns false if the game ends instead.
-fn Client.play_turn(edit self) -> Bool {
-  var offered = List<Text>()
-  loop {
-    line = @read_line()
-    if line.starts_with("== Game over.") { return false }
-    if line.words().list() is [card, "wind", "to", ..] { offered.push(card) }
-    if line.starts_with("Your turn.") {
-      @connection.send("{offered[0]}\n")
-      return true
-    }
+    if player.play_turn() is not :played { panic("a game ended early") }
   }
 }
