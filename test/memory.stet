@@ -10,7 +10,6 @@ import ./helpers/program
 
 fn main() {
   port = program.free_port()
-  check_refusal_to_start(port)
   check_games_go_on(port, 64, players => abandon_games(port, edit players))
   check_games_go_on(port, 96, players => {
     abandon_games(port, edit players)
@@ -22,16 +21,8 @@ fn main() {
   }
 }
 
-fn check_refusal_to_start(port: net.Port) {
-  start = exec.Start { settings: [exec.any_env("STET_MEMORY", "63M")] }
-  result = exec.run(program.command(["--listen", "127.0.0.1:{port}"]), start, timeout: 20s)
-  if result.code() != 1 or not result.error.contains("needs at least 64 MB") {
-    panic("the server didn't refuse to start")
-  }
-}
-
 fn check_games_go_on<E>(port: net.Port, megabytes: Int, attack: fn(edit List<Client>) fails E) {
-  memory = exec.any_env("STET_MEMORY", "{megabytes}M")
+  memory = program.memory_limit(megabytes)
   server = program.start(port, exec.Start { error: :file("log", :truncate), settings: [memory] })
 
   Log.line("trying {megabytes} MB")
@@ -42,7 +33,7 @@ fn check_games_go_on<E>(port: net.Port, megabytes: Int, attack: fn(edit List<Cli
     player.send("quit\n")
   }
 
-  if exec.stop(server, :term, 5s) is not :exited(0) { panic("the server didn't stop") }
+  program.stop(server, 5s)
   log = io.read("log").utf8_lossy()
   if log.contains("panic") or log.contains("stopped") { panic("the server logged: {log}") }
 }

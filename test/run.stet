@@ -6,6 +6,7 @@ import net
 import tasks
 import ./helpers/client { Client, call }
 import ./helpers/program
+import ./helpers/still_games
 
 const table_count = 100
 
@@ -21,7 +22,7 @@ fn main() {
   })
 
   check_flood_of_talk(port)
-  check_limit_on_still_games(port)
+  still_games.check_limit(port, 10_000)
 
   var mal = call(port, "Mal\n")
   tasks.all(
@@ -30,7 +31,7 @@ fn main() {
       _ = tasks.sleep(500ms)
 
       // A listener that's kept waiting gives up after 3.4 seconds.
-      if exec.stop(server, :term, 3s) is not :exited(0) { panic("the server didn't stop promptly") }
+      program.stop(server, 3s)
     },
   )
 }
@@ -56,28 +57,6 @@ fn check_flood_of_talk(port: net.Port) {
   _ = ann.read_until("Fair winds!")
   cat.send("quit\n")
   _ = cat.read_until("Fair winds!")
-}
-
-fn check_limit_on_still_games(port: net.Port) {
-  codes = List.filled_by(10_001, number => {
-    var player = call(port, "solo{number}\nstart\n")
-    code = player.read_code()
-    player.hang_up()
-    code
-  })
-
-  if can_return(port, codes[10_000]) { panic("too many games stand still") }
-  if not can_return(port, codes[0]) or not can_return(port, codes[9_999]) {
-    panic("a seat wasn't held")
-  }
-}
-
-fn can_return(port: net.Port, code: Str) -> Bool {
-  var caller = call(port, "back {code}\n")
-  _ = caller.read_until("What is your name")
-  reply = caller.read_line()
-  caller.hang_up()
-  reply.starts_with("Welcome back")
 }
 
 // Returns once the server has hung up.

@@ -48,9 +48,15 @@ pub fn Client.play_turn(edit self) -> Turn {
   }
 }
 
+// Returns what's left on the socket, once the server has hung up.
+pub fn Client.read_to_end(take self) -> Text {
+  var received = List<u8>()
+  while Net.read(@socket, edit received, 4096) is :ok(_) {}
+  received.utf8_lossy()
+}
+
 // Returns once the server has hung up too.
 pub fn Client.hang_up(take self) {
   Net.shutdown(@socket)
-  var unread = List<u8>()
-  while Net.read(@socket, edit unread, 4096) is :ok(_) {}
+  _ = @read_to_end()
 }
