@@ -1,9 +1,18 @@
 import random
 import ./cards { Card }
 import ./game { Game }
+import ./transcript { offered }
 import ./trick
 
-type Guest = ann | bob | cat | dan
+// It has room for far more still games than a test makes, so no table closes for want of that.
+fn roomy_lobby() -> SharedState<Lobby> { new(max_games_still: 10_000) }
+
+with Shared = roomy_lobby()
+
+// Drawn steps have only these few names, so that they often concern the same guest.
+type Guest = Text where it is "ann" | "bob" | "cat" | "dan"
+
+const everyone: List<Text> = ["ann", "bob", "cat", "dan"]
 
 type Step =
   | open(Guest, SeatCount)
@@ -50,29 +59,42 @@ fn connect(name: Str) -> Bool {
   true
 }
 
-// A refused command drops its draft, as it does in the server.
-fn attempt(guest: Guest, order: Command) {
-  if not is_connected(guest.name) { return }
+// Returns why the command was refused, or "" if it wasn't. A refusal drops its draft, as it does in
+// the server.
+fn refusal(name: Str, order: Command) -> Text {
   shared_state.change(
     Shared,
-    (lobby, tx) => lobby.run(edit tx, lobby.session(guest.name), order),
-  ) catch _ {}
+    (lobby, tx) => lobby.run(edit tx, lobby.session(name), order),
+  ) catch refused {
+    return refused.why
+  }
+
+  ""
+}
+
+// Does nothing if they aren't connected, or if it's refused.
+fn attempt(name: Str, order: Command) {
+  if is_connected(name) { _ = refusal(name, order) }
+}
+
+fn take_text(name: Str) -> Text {
+  shared_state.change(Shared, (lobby, _) => lobby.guests.take_outbox(lobby.session(name).id)).text
 }
 
 fn take_step(step: Step) {
   match step {
     :open(guest, seat_count) => attempt(guest, :open(seat_count))
-    :join(guest, friend) => attempt(guest, :join(friend.name))
+    :join(guest, friend) => attempt(guest, :join(friend))
     :start(guest) => attempt(guest, :start)
     :look(guest) => attempt(guest, :look)
     :say(guest) => attempt(guest, :say("hello"))
     :leave(guest) => attempt(guest, :leave)
     :reconnect(guest) => {
-      hang_up(guest.name)
-      _ = connect(guest.name)
+      hang_up(guest)
+      _ = connect(guest)
     }
-    :hang_up(guest) => hang_up(guest.name)
-    :come_back(guest) => _ = connect(guest.name)
+    :hang_up(guest) => hang_up(guest)
+    :come_back(guest) => _ = connect(guest)
     :try_every_card(guest) => for card in cards.deck { attempt(guest, :play(card)) }
     :let_time_pass(count) => for _ in 0..count {
       _ = tasks.sleep(90s)
@@ -114,15 +136,15 @@ fn Lobby.is_consistent(self) -> Bool {
 
 test "whatever guests do, each sits where the lobby thinks, and nothing outlasts them" (
   steps: List<Step>,
-) with Shared = new(10_000) {
-  for guest in Guest.all { arrive(guest.name) }
+) {
+  for guest in everyone { arrive(guest) }
 
   for step in steps {
     take_step(step)
     expect shared_state.read(Shared, lobby => lobby.is_consistent())
   }
 
-  for guest in Guest.all { hang_up(guest.name) }
+  for guest in everyone { hang_up(guest) }
   take_step(:let_time_pass(7))  // That's over 10 minutes.
   shared_state.read(Shared, lobby => {
     // This names every field, so a new one has to be accounted for here.
@@ -147,23 +169,20 @@ test "whatever guests do, each sits where the lobby thinks, and nothing outlasts
 test "wherever guests have got to, what one says reaches just those connected at their table" (
   steps: List<Step>,
   speaker: Guest,
-) with Shared = new(10_000) {
-  for guest in Guest.all { arrive(guest.name) }
-  attempt(:ann, :open(3))
-  attempt(:bob, :join("ann"))
+) {
+  for guest in everyone { arrive(guest) }
+  attempt("ann", :open(3))
+  attempt("bob", :join("ann"))
   for step in steps { take_step(step) }
   _ = tasks.sleep(5s)  // They can then come back, and have a line to say.
-  _ = connect(speaker.name)
+  _ = connect(speaker)
 
-  connected = Guest.all.filter(guest => is_connected(guest.name))
-  for guest in connected { _ = take_text(guest.name) }
+  connected = everyone.filter(guest => is_connected(guest))
+  for guest in connected { _ = take_text(guest) }
   attempt(speaker, :say("hi"))
   for guest in connected {
-    is_at_table = shared_state.read(
-      Shared,
-      lobby => lobby.table_of(speaker.name) is some(id) and lobby.table_of(guest.name) == id,
-    )
-    expect take_text(guest.name) == if is_at_table { "{speaker.name} says: hi\n" } else { "" }
+    is_at_table = table_of(speaker) is some(id) and table_of(guest) == id
+    expect take_text(guest) == if is_at_table { "{speaker} says: hi\n" } else { "" }
   }
 }
 
@@ -179,22 +198,22 @@ fn bury(code: Str, size: Int, edit rng: random.Rng) -> Text {
 test "wherever guests have got to, nobody's name or talk can have anyone's working code in it" (
   steps: List<Step>,
   seed: u32,
-) with Shared = new(10_000) {
-  for guest in Guest.all { arrive(guest.name) }
-  attempt(:ann, :start)
+) {
+  for guest in everyone { arrive(guest) }
+  attempt("ann", :start)
   for step in steps { take_step(step) }
   arrive("eve")
   expect refusal("eve", :open(3)) == ""
 
   var rng = random.new(seed)
-  for owner in Guest.all {
-    code = shared_state.read(Shared, lobby => codes.code_of(lobby.codes, owner.name)) else continue
+  for owner in everyone {
+    code = shared_state.read(Shared, lobby => codes.code_of(lobby.codes, owner)) else continue
     expect arrive(bury(code, 12 + rng.below(5), edit rng)) fails Refused {
       why: "To get your seat back, type back and then that code.",
     }
 
     text = "{"é ".repeat(rng.below(3))}{bury(code, 12 + rng.below(235), edit rng)}"
-    for speaker in Guest.all.map(guest => guest.name) + ["eve"] {
+    for speaker in everyone + ["eve"] {
       if not is_connected(speaker) or table_of(speaker) is none { continue }
       expect refusal(speaker, :say(text)) == "Keep your code to yourself."
     }
@@ -210,8 +229,7 @@ fn Allowance.has_line(self) -> Bool { @full_at - Clock.monotonic() <= @regain * 
 
 fn Allowance.use_line(edit self) { @full_at = max(@full_at, Clock.monotonic()) + @regain }
 
-test "whoever talks, comes and goes, just the lines within both allowances are said" (seed: u32)
-    with Shared = new(10_000) {
+test "whoever talks, comes and goes, just the lines within both allowances are said" (seed: u32) {
   var rng = random.new(seed), speakers = Map<Text, Allowance>(), tables = Map<Int, Allowance>()
   for _ in 0..100 {
     if rng.below(8) == 0 {
@@ -220,7 +238,7 @@ test "whoever talks, comes and goes, just the lines within both allowances are s
       )
     }
 
-    guest = Guest.all[rng.below(4)]
+    guest = everyone[rng.below(4)]
     match rng.below(40) {
       0 => take_step(:start(guest))
       1..=9 => take_step(:leave(guest))
@@ -231,47 +249,46 @@ test "whoever talks, comes and goes, just the lines within both allowances are s
     // Whoever takes a name that's free is a new speaker.
     speakers.retain((name, _) => is_connected(name) or table_of(name) is not none)
     take_step(:come_back(guest))
-    for friend in Guest.all { take_step(:join(guest, friend)) }
+    for friend in everyone { take_step(:join(guest, friend)) }
     take_step(:open(guest, 4))
-    if not is_connected(guest.name) { continue }  // They came back less than 5 seconds ago.
+    if not is_connected(guest) { continue }  // They came back less than 5 seconds ago.
 
-    id = table_of(guest.name) else panic("they opened a table if they found none")
+    id = table_of(guest) else panic("they opened a table if they found none")
     full_at = Clock.monotonic()
-    edit own = speakers.get_or_insert(guest.name, Allowance { lines: 10, regain: 2s, full_at })
+    edit own = speakers.get_or_insert(guest, Allowance { lines: 10, regain: 2s, full_at })
     edit joint = tables.get_or_insert(id, Allowance { lines: 50, regain: 400ms, full_at })
     for _ in 0..rng.below(14) {
-      expect refusal(guest.name, :say("")) == "Say what?"
+      expect refusal(guest, :say("")) == "Say what?"
       if own.has_line() and joint.has_line() {
-        expect refusal(guest.name, :say("hi")) == ""
+        expect refusal(guest, :say("hi")) == ""
         own.use_line()
         joint.use_line()
       } else {
-        expect refusal(guest.name, :say("hi")) == "Too much talk. Wait a moment, and say it again."
+        expect refusal(guest, :say("hi")) == "Too much talk. Wait a moment, and say it again."
       }
     }
   }
 }
 
 const bobs_steps: List<Step> = [
-  :open(:bob, 3),
-  :join(:bob, friend: :ann),
-  :start(:bob),
-  :look(:bob),
-  :say(:bob),
-  :leave(:bob),
-  :reconnect(:bob),
-  :come_back(:bob),
-  :try_every_card(:bob),
+  :open("bob", 3),
+  :join("bob", friend: "ann"),
+  :start("bob"),
+  :look("bob"),
+  :say("bob"),
+  :leave("bob"),
+  :reconnect("bob"),
+  :come_back("bob"),
+  :try_every_card("bob"),
 ]
 
-test "whatever another guest does over and over, a guest is sent only a little at once"
-    with Shared = new(10_000) {
-  for guest in Guest.all { arrive(guest.name) }
+test "whatever another guest does over and over, a guest is sent only a little at once" {
+  for guest in everyone { arrive(guest) }
 
   // Ann is the host or joins one, and the game may have started.
-  host = each(Guest.ann, :bob, :cat)
+  host = each("ann", "bob", "cat")
   attempt(host, :open(4))
-  for guest in [Guest.ann, :bob] { attempt(guest, :join(host.name)) }
+  for guest in ["ann", "bob"] { attempt(guest, :join(host)) }
   if each(false, true) { attempt(host, :start) }
   _ = take_text("ann")
 
@@ -284,16 +301,15 @@ test "whatever another guest does over and over, a guest is sent only a little a
   expect take_text("ann").size <= 8 << 10
 }
 
-test "a new game doesn't wait for the timekeeper behind tables that have closed"
-    with Shared = new(10_000) {
-  for guest in Guest.all { arrive(guest.name) }
+test "a new game doesn't wait for the timekeeper behind tables that have closed" {
+  for guest in everyone { arrive(guest) }
 
   for _ in 0..100 {
-    attempt(:bob, :open(4))
-    attempt(:bob, :leave)
+    attempt("bob", :open(4))
+    attempt("bob", :leave)
   }
 
-  attempt(:ann, :start)
+  attempt("ann", :start)
   shared_state.change(Shared, (lobby, _) => {
     expect lobby.next_unwatched() == lobby.table_of("ann")
   })
@@ -374,7 +390,7 @@ fn Script.seen_from(self, seat: Size) -> (Text, Text) {
   var by_player = "", by_outsider = ""
 
   // The spare deck is for the case that the last card that they try ends a round.
-  with Shared = new(10_000), Random = stacked(@decks + [copy cards.deck]) {
+  with Shared = roomy_lobby(), Random = stacked(@decks + [copy cards.deck]) {
     for name in names + ["outsider"] { arrive(name) }
 
     expect refusal(names[0], :open(@seat_count)) == ""
@@ -408,22 +424,6 @@ fn Script.seen_from(self, seat: Size) -> (Text, Text) {
   (by_player, by_outsider)
 }
 
-// Returns why the command was refused, or "" if it wasn't.
-fn refusal(name: Str, order: Command) -> Text {
-  shared_state.change(
-    Shared,
-    (lobby, tx) => lobby.run(edit tx, lobby.session(name), order),
-  ) catch refused {
-    return refused.why
-  }
-
-  ""
-}
-
-fn take_text(name: Str) -> Text {
-  shared_state.change(Shared, (lobby, _) => lobby.guests.take_outbox(lobby.session(name).id)).text
-}
-
 test "a guest is sent the same bytes, whatever the others hold" (seat_count: SeatCount, seed: u32) {
   var rng = random.new(seed)
   seat = rng.below(seat_count)
@@ -451,19 +451,12 @@ fn note_misses(edit misses: Map<Text, SeenMiss>, text: Str) {
 // Sends a card, which is often a legal one, and checks what comes of it.
 fn check_card_from(name: Str, miss: SeenMiss?, edit rng: random.Rng) {
   expect refusal(name, :look) == ""
-  offered = take_text(name)
-    .lines()
-    .filter_map(line => if line.words().list() is [card, "wind", ..] {
-      cards.parse(card)
-    } else {
-      none
-    })
-
-  card = rng.choice(offered + rng.sample(cards.deck, 4)) else panic("there are cards")
+  legal = offered(take_text(name)).map(label => cards.one(label))
+  card = rng.choice(legal + rng.sample(cards.deck, 4)) else panic("there are cards")
   before = shared_state.read(Shared, lobby => copy lobby.tables.at(1))
   why = refusal(name, :play(card))
   if miss is some(seen) and Clock.monotonic() - seen.at < 3s {
-    advice = if offered.is_empty() {
+    advice = if legal.is_empty() {
       ""
     } else {
       "\nIt's your turn again. Send your card in a few seconds."
@@ -471,25 +464,26 @@ fn check_card_from(name: Str, miss: SeenMiss?, edit rng: random.Rng) {
 
     expect why == "Too late. A computer played {seen.label} for you.{advice}"
     expect shared_state.read(Shared, lobby => lobby.tables.at(1) == before)
-    for guest in Guest.all { expect take_text(guest.name) == "" }
+    for guest in everyone { expect take_text(guest) == "" }
   } else {
-    expect (why == "") == offered.has(card) and not why.contains("Too late")
+    expect (why == "") == legal.has(card) and not why.contains("Too late")
   }
 }
 
-test "whoever misses and whenever, just their cards of the next 3 seconds are too late" (seed: u32)
-    with Shared = new(10_000) {
+test "whoever misses and whenever, just their cards of the next 3 seconds are too late" (
+  seed: u32,
+) {
   var rng = random.new(seed), misses = Map<Text, SeenMiss>()
-  for guest in Guest.all { arrive(guest.name) }
+  for guest in everyone { arrive(guest) }
 
-  players = Guest.all[..2 + rng.below(2)]
-  attempt(:ann, :open(3))
+  players = everyone[..2 + rng.below(2)]
+  attempt("ann", :open(3))
   for guest in players { attempt(guest, :join("ann")) }
 
   // A game has 81 cards, and Ann starts the next at once.
   var cards_played = 0
   while cards_played < 90 {
-    attempt(:ann, :start)
+    attempt("ann", :start)
     :at(due) = shared_state.read(Shared, lobby => lobby.alarm(1, 1s)) else panic("a turn is timed")
     pause = rng.choice([0s, 1ms, 1s, 2999ms, 3s, 90s, 90s, 90s, 90s]) else panic("there are pauses")
     _ = tasks.sleep(min(pause, due - Clock.monotonic()))
@@ -497,10 +491,10 @@ test "whoever misses and whenever, just their cards of the next 3 seconds are to
     text = take_text("ann")
     note_misses(edit misses, text)
     cards_played += text.count(" plays ")
-    for guest in Guest.all { _ = take_text(guest.name) }
+    for guest in everyone { _ = take_text(guest) }
 
     sender = rng.choice(players) else panic("there are players")
-    check_card_from(sender.name, misses.get(sender.name), edit rng)
+    check_card_from(sender, misses.get(sender), edit rng)
   }
 }
 
@@ -569,19 +563,17 @@ fn Absences.check_step(edit self, edit rng: random.Rng) -> Bool {
     return true
   }
 
-  guest = Guest.all[rng.below(3)]
+  guest = everyone[rng.below(3)]
   match rng.below(6) {
-    0 if player.has(guest.name) => {
-      offers =
-        position(guest.name).lines().filter_map(line => cards.parse(try line.words().first()))
-      why = refusal(guest.name, :play(offers[0]))
-      if @missed.has(guest.name) and why.starts_with("Too late.") { return false }
+    0 if player.has(guest) => {
+      why = refusal(guest, :play(cards.one(offered(position(guest))[0])))
+      if @missed.has(guest) and why.starts_with("Too late.") { return false }
       expect why == ""
-      @missed.swap_remove(guest.name)
+      @missed.swap_remove(guest)
       return true
     }
-    1 | 2 => @check_drop(guest.name)
-    else => @check_return(guest.name)
+    1 | 2 => @check_drop(guest)
+    else => @check_return(guest)
   }
 
   false
@@ -589,11 +581,11 @@ fn Absences.check_step(edit self, edit rng: random.Rng) -> Bool {
 
 test "whoever goes and comes back, and whenever, the clock and the messages match a plain model" (
   seed: u32,
-) with Shared = new(10_000) {
+) {
   for name in trio { arrive(name) }
-  attempt(:ann, :open(4))
-  for guest in [Guest.bob, :cat] { attempt(guest, :join("ann")) }
-  attempt(:ann, :start)
+  attempt("ann", :open(4))
+  for guest in ["bob", "cat"] { attempt(guest, :join("ann")) }
+  attempt("ann", :start)
   for name in trio { _ = take_text(name) }
 
   var rng = random.new(seed)
