@@ -6,6 +6,7 @@ import ./cards { Card }
 import ./codes { Pass }
 import ./game { Game }
 import ./mail { Message, news_count }
+import ./refusals { Refused }
 import ./seats { Miss, Monarch, Seats }
 
 const turn_limit = 90s
@@ -13,9 +14,6 @@ const turn_limit_after_miss = 15s  // so that someone who has wandered off doesn
 
 // A card that comes this soon after a miss was probably meant for the turn that was missed.
 const late_card_window = 3s
-
-// Why a command can't be carried out, in words for the guest who gave it.
-pub data Refused { why: Text }
 
 pub type CardTable {
   pub readonly seats: Seats,
@@ -121,7 +119,7 @@ pub fn CardTable.leave(edit self, name: Str) {
   }
 
   _ = @seats.monarchs.remove(seat)
-  if not @seats.people().is_empty() { @mail.append(mail.seating_news(@seats, name, "leaves")) }
+  if not @seats.connected().is_empty() { @mail.append(mail.seating_news(@seats, name, "leaves")) }
 }
 
 pub fn CardTable.cut_off(edit self, name: Str) {
@@ -219,7 +217,7 @@ pub fn CardTable.start(edit self, name: Str, passes: [Pass]) fails Refused {
 
 fn opening(seats: Seats) -> Text {
   order = "The hooks are lowered. In order of play: {seats.names().join(", ")}."
-  if seats.people().size <= 1 { return order }
+  if seats.connected().size <= 1 { return order }
   "{order}\nYou each have {turn_limit.seconds()} seconds for a turn."
 }
 
@@ -314,7 +312,7 @@ pub fn CardTable.due(self, pause: Duration) -> MonotonicTime? {
   }
 
   monarch = @seats.monarchs[(try @game).board.turn()]
-  connected = @seats.people().size
+  connected = @seats.connected().size
   if connected == 0 { return none }
   if not monarch.is_connected() { return @turn_began + pause }
   if connected == 1 { return none }  // Nobody else is waiting.

@@ -1,7 +1,7 @@
 // The secret codes by which people get back to their seats. A code leaves this module only once, as
 // it's issued, and no table keeps one.
 import shared_state { Table, Visitor }
-import ./card_table { Refused }
+import ./refusals { Refused }
 
 // There are 32 of these, so a random byte picks each equally often.
 const alphabet = "23456789ABCDEFGHJKLMNPQRSTUVWXYZ"

@@ -19,7 +19,7 @@ pub const too_much_news =
 // too little to fill a socket. Their task reads no card while it waits to send, and a slow reader
 // whose socket is full looks like one who has stopped.
 const max_talk_waiting = 16 << 10
-const too_much_talk = "You're too far behind to hear all that's said.\n"
+const missing_talk = "You're too far behind to hear all that's said.\n"
 
 // A name has no spaces or punctuation, so it can't pass for a computer's name or for a message.
 pub type Name = Text where 1 <= it.size <= 16 and it.bytes.all(b => b.is_letter() or b.is_digit())
@@ -138,7 +138,7 @@ fn Guest.hear(edit self, line: Str) {
   claim @outbox.text.starts_with(old @outbox.text)
   claim @outbox.text == old @outbox.text
     or @outbox.text.size <= 16 << 10
-    or (@outbox.text == old @outbox.text + too_much_talk
+    or (@outbox.text == old @outbox.text + missing_talk
       and @is_missing_talk
       and not old @is_missing_talk)
 
@@ -153,7 +153,7 @@ fn Guest.hear(edit self, line: Str) {
   if not has_room and @is_missing_talk { return }
 
   @is_missing_talk = not has_room
-  text: Text = if has_room { "{line}\n" } else { too_much_talk }
+  text: Text = if has_room { "{line}\n" } else { missing_talk }
   @outbox.text.add(text)
   @talk_waiting += text.size
 }

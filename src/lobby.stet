@@ -4,10 +4,11 @@ import shared_state { KeyQueue, SharedState, Table, Tx, Visitor }
 import tasks
 import ./allowances { Allowances }
 import ./board { SeatCount }
-import ./card_table { CardTable, Refused }
+import ./card_table { CardTable }
 import ./codes { Codes }
 import ./command { Command }
 import ./guests { Guests, Name, Session }
+import ./refusals { Refused }
 import ./words
 
 const max_tables_listed = 20
@@ -150,7 +151,7 @@ pub fn Lobby.run(edit self, edit tx: Tx, session: Session, order: Command) fails
       id = @table_of(name) else @open(edit tx, name, command.usual_seat_count)
 
       // If the start is refused, these are dropped with the draft.
-      passes = @tables.at(id).seats.people().map(person => @codes.issue(person))
+      passes = @tables.at(id).seats.connected().map(person => @codes.issue(person))
       @change_table(edit tx, id, card_table => card_table.start(name, passes))
     }
     :play(card) => @change_table(
@@ -173,7 +174,7 @@ pub fn Lobby.run(edit self, edit tx: Tx, session: Session, order: Command) fails
 
 // The others who are connected at this guest's table, if they're at one.
 pub fn Lobby.listeners(self, name: Str) -> List<Text> {
-  @tables.at(@table_of(name) else return []).seats.people().filter(person => person != name)
+  @tables.at(@table_of(name) else return []).seats.connected().filter(person => person != name)
 }
 
 pub fn Lobby.is_playing(self, session: Session) -> Bool {
@@ -366,7 +367,7 @@ fn Lobby.change_table<E>(edit self, edit tx: Tx, id: Int, change: fn(edit CardTa
   }
 
   if was_playing and not card_table.is_playing() {
-    for name in card_table.seats.people() { @codes.revoke(name) }
+    for name in card_table.seats.connected() { @codes.revoke(name) }
     for name in were_away { @unseat(name) }
   }
 
@@ -376,7 +377,7 @@ fn Lobby.change_table<E>(edit self, edit tx: Tx, id: Int, change: fn(edit CardTa
 }
 
 fn Lobby.keep_or_close(edit self, id: Int) {
-  if not @tables.at(id).seats.people().is_empty() { return @still.remove(id) }
+  if not @tables.at(id).seats.connected().is_empty() { return @still.remove(id) }
   if @tables.at(id).seats.away().is_empty() or @still.size() >= @max_games_still {
     return @close(id)
   }

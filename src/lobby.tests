@@ -113,19 +113,19 @@ fn take_step(step: Step) {
 fn Lobby.is_consistent(self) -> Bool {
   var seated = 0, playing = List<Text>()
   for id in @tables.keys() {
-    (people, away) = (@tables.at(id).seats.people(), @tables.at(id).seats.away())
-    if @still.has(id) != people.is_empty() { return false }
+    (connected, away) = (@tables.at(id).seats.connected(), @tables.at(id).seats.away())
+    if @still.has(id) != connected.is_empty() { return false }
     if @set_aside.has(id) and not @still.has(id) { return false }
-    if (people + away).is_empty() or (people + away).any(name => @table_of(name) != id) {
+    if (connected + away).is_empty() or (connected + away).any(name => @table_of(name) != id) {
       return false
     }
 
-    if people.any(name => not @guests.has(name)) or away.any(name => @guests.has(name)) {
+    if connected.any(name => not @guests.has(name)) or away.any(name => @guests.has(name)) {
       return false
     }
 
-    seated += people.size + away.size
-    if @tables.at(id).is_playing() { playing.append(people + away) }
+    seated += connected.size + away.size
+    if @tables.at(id).is_playing() { playing.append(connected + away) }
   }
 
   if not codes.are_held_by(@codes, playing) { return false }

@@ -15,13 +15,13 @@ pub spec fn news_count(messages: [Message]) -> Int { messages.count(message => m
 pub fn to_all(seats: Seats, lines: Str) -> List<Message> {
   claim news_count(result) == 0
 
-  seats.people().map(name => Message { to: name, lines })
+  seats.connected().map(name => Message { to: name, lines })
 }
 
 // Tells those who wait for a game that `name` has come or gone, and who is there now.
 pub fn seating_news(seats: Seats, name: Str, event: Str) -> List<Message> {
   lines = "{name} {event}. {seats.roll_call()}"
-  seats.people().map(to => Message { to, lines, is_news: to != name })
+  seats.connected().map(to => Message { to, lines, is_news: to != name })
 }
 
 pub fn own_codes(passes: [Pass]) -> List<Message> {
@@ -70,13 +70,13 @@ fn turn(seats: Seats, game: Game) -> List<Message> {
 pub fn hands(seats: Seats, game: Game) -> List<Message> {
   claim news_count(result) == 0
 
-  seats.people().map(name => Message { to: name, lines: hand(seats, game, name) })
+  seats.connected().map(name => Message { to: name, lines: hand(seats, game, name) })
 }
 
 pub fn prompts(seats: Seats, game: Game) -> List<Message> {
   claim news_count(result) == 0
 
-  seats.people().map(name => Message { to: name, lines: prompt(seats, game, name) })
+  seats.connected().map(name => Message { to: name, lines: prompt(seats, game, name) })
 }
 
 pub fn look(seats: Seats, game: Game, name: Str) -> Text {

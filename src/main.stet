@@ -9,7 +9,7 @@ import ./game
 import ./guests
 import ./lobby { Lobby, Shared }
 import ./mail
-import ./talk
+import ./connections
 import ./timekeeper
 import ./words
 
@@ -61,10 +61,10 @@ fn main() {
     has_listened = listener.serve(
       address.host,
       address.port,
-      talk.options,
+      connections.options,
       port => Console.line("listening on {address.line_with_port(port)}"),
-      connection => talk.handle_connection(edit connection),
-      talk.send_goodbye,
+      connection => connections.handle_connection(edit connection),
+      connections.send_goodbye,
       background: () => timekeeper.run(pause),
     )
     if not has_listened { tasks.quit(1) }

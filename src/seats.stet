@@ -26,7 +26,7 @@ pub fn Monarch.is_connected(self) -> Bool {
 pub data Seats { count: SeatCount, monarchs: List<Monarch> = [] }
 
 // Those who are connected, in the order in which they sat down. The first is the host.
-pub fn Seats.people(self) -> List<Text> {
+pub fn Seats.connected(self) -> List<Text> {
   @monarchs.filter(monarch => monarch.is_connected()).map(monarch => monarch.name)
 }
 
@@ -44,7 +44,7 @@ pub fn Seats.names(self) -> List<Text> {
 pub fn Seats.has_room(self) -> Bool { @monarchs.size < @count }
 
 pub fn Seats.summary(self) -> Text {
-  "{@people().join(", ")} ({@monarchs.size} of {@count} seats)"
+  "{@connected().join(", ")} ({@monarchs.size} of {@count} seats)"
 }
 
 pub fn Seats.seat_of(self, name: Str) -> Size {
@@ -59,7 +59,7 @@ pub fn Seats.seat_of(self, name: Str) -> Size {
 pub fn Seats.host(self) -> Text {
   claim if @monarchs.first() is some(first) and first.is_connected() { result == first.name }
 
-  @people()[0]
+  @connected()[0]
 }
 
 pub fn Seats.roll_call(self) -> Text {

@@ -1,6 +1,6 @@
 // Tries the built server on real sockets: 300 people play whole games at once, at tables of five.
-// Then one guest floods another with talk, as many games as it allows are left standing still,
-// and it's shut down while a guest is sending an endless line.
+// Then one guest tries to flood another with talk, as many games as it allows are left standing
+// still, and it's shut down while a guest is sending an endless line.
 import exec
 import net
 import tasks
@@ -21,7 +21,7 @@ fn main() {
     if results.any(result => result != results[0]) { panic("a table disagrees on who won") }
   })
 
-  check_flood_of_talk(port)
+  check_flood_is_refused(port)
   still_games.check_limit(port, 10_000)
 
   var mal = call(port, "Mal\n")
@@ -36,8 +36,9 @@ fn main() {
   )
 }
 
-// Cat tries to say 10 MB, which is more than a socket holds. Ann reads none of it until it's over.
-fn check_flood_of_talk(port: net.Port) {
+// Cat tries to say 40,000 lines, and nearly all are refused. Ann reads nothing until that's over,
+// and both can then play.
+fn check_flood_is_refused(port: net.Port) {
   var ann = call(port, "Ann\nopen 3\n")
   _ = ann.read_until("Ann sits down.")
   var cat = call(port, "Cat\njoin Ann\n")

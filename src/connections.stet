@@ -4,12 +4,12 @@ import shared_state
 import tasks
 import server/listener
 import ./capacity
-import ./card_table { Refused }
 import ./command
 import ./guests { Name, Session }
 import ./line_reader { LineReader }
 import ./line_writer { LineWriter, max_time_stalled }
 import ./lobby { Shared }
+import ./refusals { Refused }
 
 pub const options: listener.Options = listener.Options {
   files_per_connection: 0,
