@@ -1,53 +1,37 @@
 // The state that all connections share. A change runs on a draft, so if it fails or panics, the
 // state stays as it was and the other connections carry on.
-import shared_state { KeyQueue, SharedState, Table, Tx, Visitor }
-import tasks
+import shared_state { SharedState, Table, Tx, Visitor }
 import ./allowances { Allowances }
 import ./board { SeatCount }
 import ./card_table { CardTable }
 import ./codes { Codes }
 import ./command { Command }
 import ./guests { Guests, Name, Session }
+import ./mail { Message }
 import ./refusals { Refused }
+import ./tables { Tables }
 import ./words
-
-const max_tables_listed = 20
-
-// A game stands still while someone is away from it and nobody is connected.
-const max_time_still = 10m
-
-pub const table_unwatched = tasks.Notify.new()
-pub const table_set_aside = tasks.Notify.new()
-pub const table_changed = tasks.Notify.new()  // derived by the table's id
 
 pub shared port Shared = SharedState<Lobby>
 
 pub type Lobby {
   pub guests: Guests = Guests(),
-  tables: Table<Int, CardTable> = Table(),  // Each has someone who is connected or away.
+  pub tables: Tables,                   // Each has someone who is connected or away.
   seating: Table<Text, Int> = Table(),  // the table of each seated guest, by their name's key
-  unwatched: KeyQueue<Int> = KeyQueue(),  // open tables that the timekeeper has yet to pick up
-  still: Table<Int, MonotonicTime> = Table(),  // the tables that stand still, and when each closes
-  set_aside: KeyQueue<Int> = KeyQueue(),  // those that the timekeeper has put down, oldest first
-  max_games_still: Int,
-  codes: Codes = Codes(),  // one for each person in a game
+  codes: Codes = Codes(),               // one for each person in a game
   allowances: Allowances = Allowances(),
-  next_table: Int = 1,
 }
 
 fn Lobby.visit_tables(edit self, edit visitor: Visitor) {
   @guests.visit(edit visitor)
   @tables.visit(edit visitor)
   @seating.visit(edit visitor)
-  @unwatched.visit(edit visitor)
-  @still.visit(edit visitor)
-  @set_aside.visit(edit visitor)
   @codes.visit(edit visitor)
   @allowances.visit(edit visitor)
 }
 
 pub fn new(max_games_still: Int) -> SharedState<Lobby> {
-  shared_state.new(Lobby { max_games_still }, Lobby.visit_tables)
+  shared_state.new(Lobby { tables: Tables(max_games_still) }, Lobby.visit_tables)
 }
 
 pub fn Lobby.arrive(edit self, edit tx: Tx, name: Name) -> Session fails Refused {
@@ -141,7 +125,7 @@ pub fn Lobby.run(edit self, edit tx: Tx, session: Session, order: Command) fails
     :help => @guests.tell(edit tx, name, command.help)
     :rules => @guests.tell(edit tx, name, words.rules())
     :look => @guests.tell(edit tx, name, @tables.at(@own_table(name)).look(name))
-    :tables => @guests.tell(edit tx, name, @listing())
+    :tables => @guests.tell(edit tx, name, @tables.listing())
     :open(seat_count) => _ = @open(edit tx, name, seat_count)
     :join(friend) => {
       id = @table_of(friend) else fail Refused { why: "Nobody of that name is at a table." }
@@ -183,30 +167,6 @@ pub fn Lobby.is_playing(self, session: Session) -> Bool {
     and @tables.at(id).is_playing()
 }
 
-pub fn Lobby.next_unwatched(edit self) -> Int? { @unwatched.pop_front() }
-
-// Returns true if the table stands still. It then needs no watching until someone comes back.
-pub fn Lobby.set_aside_if_still(edit self, edit tx: Tx, id: Int) -> Bool {
-  if not @still.has(id) { return false }
-  @set_aside.push_back(id)
-  tx.wake_all(table_set_aside)
-  true
-}
-
-// The table that has been set aside for longest, and when it closes.
-pub fn Lobby.next_to_close(self) -> (Int, MonotonicTime)? {
-  @set_aside.first().map(id => (id, @still.at(id)))
-}
-
-// When the server next has to play a card at a table, or close it.
-pub type Alarm = at(MonotonicTime) | off | closed
-
-pub fn Lobby.alarm(self, id: Int, pause: Duration) -> Alarm {
-  card_table = @tables.get(id) else return :closed
-  if @still.get(id) is some(closes) { return :at(closes) }
-  :at(card_table.due(pause) else return :off)
-}
-
 pub fn Lobby.play_if_due(edit self, edit tx: Tx, id: Int, pause: Duration) {
   // The server plays a card only once it's due, and a miss is dated by the real time.
   claim before CardTable.play_for_seat(_, at) {
@@ -223,7 +183,7 @@ pub fn Lobby.play_if_due(edit self, edit tx: Tx, id: Int, pause: Duration) {
 }
 
 pub fn Lobby.close_if_due(edit self, id: Int) {
-  if @still.get(id) is some(closes) and closes <= Clock.monotonic() { @close(id) }
+  if @tables.is_due_to_close(id) { @close(id) }
 }
 
 fn Lobby.table_of(self, name: Str) -> Int? { @seating.get(guests.key(name)) }
@@ -233,29 +193,10 @@ fn Lobby.own_table(self, name: Str) -> Int fails Refused {
     else fail Refused { why: "You aren't at a table. Type help to see how to find one." }
 }
 
-// The tables that have a free seat, oldest first.
-fn Lobby.listing(self) -> Text {
-  ids = @tables.keys_where((_, card_table) => card_table.seats.has_room()).sorted()
-  if ids.is_empty() { return "No table has a free seat. Type open to make one." }
-  var text = "Tables with a free seat:"
-  for id in ids.first_items(max_tables_listed) { text.add("\n  {@tables.at(id).seats.summary()}") }
-  if ids.size > max_tables_listed { text.add("\n  and {ids.size - max_tables_listed} more") }
-  text
-}
-
 fn Lobby.open(edit self, edit tx: Tx, name: Str, seat_count: SeatCount) -> Int fails Refused {
-  id = @next_table
-  @next_table += 1
-  @tables.put(id, CardTable(seat_count))
-  @ask_for_watcher(edit tx, id)
+  id = @tables.open(edit tx, seat_count)
   @join(edit tx, name, id)
   id
-}
-
-fn Lobby.ask_for_watcher(edit self, edit tx: Tx, id: Int) {
-  @set_aside.remove(id)
-  @unwatched.push_back(id)
-  tx.wake_all(table_unwatched)
 }
 
 fn Lobby.join(edit self, edit tx: Tx, name: Str, id: Int) fails Refused {
@@ -329,7 +270,7 @@ fn Lobby.forget_if_free(edit self, name: Str) {
   if not @guests.has(name) and @table_of(name) is none { @allowances.forget_speaker(name) }
 }
 
-// Every change to a table goes through here, which delivers its mail and sees to who is left.
+// Makes a change to a table, and sees to all that follows from it.
 fn Lobby.change_table<E>(edit self, edit tx: Tx, id: Int, change: fn(edit CardTable) fails E)
     fails E {
   // Each message goes to the guest that it's addressed to.
@@ -347,16 +288,21 @@ fn Lobby.change_table<E>(edit self, edit tx: Tx, id: Int, change: fn(edit CardTa
     }
   }
 
-  edit card_table = @tables.at_to_edit(id)
-  was_playing = card_table.is_playing()
-  were_away = card_table.seats.away()
-  change(edit card_table)
-  messages = card_table.take_mail()
+  before = @tables.at(id)
+  (was_playing, were_away) = (before.is_playing(), before.seats.away())
+  @deliver(edit tx, @tables.change(id, change))
+  if was_playing and not @tables.at(id).is_playing() { @end_game(id, were_away) }
+  if @tables.note_change(edit tx, id) is :must_close { @close(id) }
+}
+
+fn Lobby.deliver(edit self, edit tx: Tx, messages: [Message]) {
+  claim every sent in messages {
+    sent.is_news or Guests.tell(name: sent.to, lines: sent.lines) called
+  }
+
   for at, message in messages {
-    invariant after CardTable.take_mail returned _ {
-      every sent in messages[..at] {
-        sent.is_news or Guests.tell(name: sent.to, lines: sent.lines) called
-      }
+    invariant every sent in messages[..at] {
+      sent.is_news or Guests.tell(name: sent.to, lines: sent.lines) called
     }
 
     if message.is_news {
@@ -365,32 +311,16 @@ fn Lobby.change_table<E>(edit self, edit tx: Tx, id: Int, change: fn(edit CardTa
       @guests.tell(edit tx, message.to, message.lines)
     }
   }
-
-  if was_playing and not card_table.is_playing() {
-    for name in card_table.seats.connected() { @codes.revoke(name) }
-    for name in were_away { @unseat(name) }
-  }
-
-  if @set_aside.has(id) { @ask_for_watcher(edit tx, id) }  // Someone has come back.
-  @keep_or_close(id)
-  tx.wake_all(table_changed.derive(id))
 }
 
-fn Lobby.keep_or_close(edit self, id: Int) {
-  if not @tables.at(id).seats.connected().is_empty() { return @still.remove(id) }
-  if @tables.at(id).seats.away().is_empty() or @still.size() >= @max_games_still {
-    return @close(id)
-  }
-
-  // Only a return can change the table from now on, so nothing puts this time off.
-  @still.put(id, Clock.monotonic() + max_time_still)
+// A game's codes end with it, and those who were away from it have got up.
+fn Lobby.end_game(edit self, id: Int, were_away: [Text]) {
+  for name in @tables.at(id).seats.connected() { @codes.revoke(name) }
+  for name in were_away { @unseat(name) }
 }
 
 fn Lobby.close(edit self, id: Int) {
   for name in @tables.at(id).seats.away() { @unseat(name) }
   @tables.remove(id)
-  @unwatched.remove(id)
-  @still.remove(id)
-  @set_aside.remove(id)
   @allowances.forget_table(id)
 }

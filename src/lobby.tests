@@ -1,4 +1,5 @@
 import random
+import tasks
 import ./cards { Card }
 import ./game { Game }
 import ./transcript { offered }
@@ -99,10 +100,13 @@ fn take_step(step: Step) {
     :let_time_pass(count) => for _ in 0..count {
       _ = tasks.sleep(90s)
       shared_state.change(Shared, (lobby, tx) => {
-        while lobby.next_unwatched() is not none {}
-        for id in lobby.tables.keys() {
+        while lobby.tables.next_unwatched() is not none {}
+        for id in tables.ids(lobby.tables) {
           lobby.play_if_due(edit tx, id, 1s)
-          if not lobby.set_aside.has(id) { _ = lobby.set_aside_if_still(edit tx, id) }
+          if not tables.is_set_aside(lobby.tables, id) {
+            _ = lobby.tables.set_aside_if_still(edit tx, id)
+          }
+
           lobby.close_if_due(id)
         }
       })
@@ -112,10 +116,8 @@ fn take_step(step: Step) {
 
 fn Lobby.is_consistent(self) -> Bool {
   var seated = 0, playing = List<Text>()
-  for id in @tables.keys() {
+  for id in tables.ids(@tables) {
     (connected, away) = (@tables.at(id).seats.connected(), @tables.at(id).seats.away())
-    if @still.has(id) != connected.is_empty() { return false }
-    if @set_aside.has(id) and not @still.has(id) { return false }
     if (connected + away).is_empty() or (connected + away).any(name => @table_of(name) != id) {
       return false
     }
@@ -128,10 +130,9 @@ fn Lobby.is_consistent(self) -> Bool {
     if @tables.at(id).is_playing() { playing.append(connected + away) }
   }
 
-  if not codes.are_held_by(@codes, playing) { return false }
-
-  // However far behind the timekeeper is, a table waits only behind others that are open.
-  seated == @seating.size() and @unwatched.size() <= @tables.size()
+  seated == @seating.size()
+    and codes.are_held_by(@codes, playing)
+    and tables.are_consistent(@tables)
 }
 
 test "whatever guests do, each sits where the lobby thinks, and nothing outlasts them" (
@@ -148,21 +149,9 @@ test "whatever guests do, each sits where the lobby thinks, and nothing outlasts
   take_step(:let_time_pass(7))  // That's over 10 minutes.
   shared_state.read(Shared, lobby => {
     // This names every field, so a new one has to be accounted for here.
-    Lobby {
-      guests: _,
-      tables,
-      seating,
-      unwatched,
-      still,
-      set_aside,
-      max_games_still: _,
-      codes: issued,
-      allowances: kept,
-      next_table: _,
-    } = lobby
-
-    expect tables.is_empty() and seating.is_empty() and unwatched.is_empty() and still.is_empty()
-    expect set_aside.is_empty() and codes.are_held_by(issued, []) and allowances.are_forgotten(kept)
+    Lobby { guests: _, tables: open, seating, codes: issued, allowances: kept } = lobby
+    expect tables.are_forgotten(open) and seating.is_empty()
+    expect codes.are_held_by(issued, []) and allowances.are_forgotten(kept)
   })
 }
 
@@ -311,7 +300,7 @@ test "a new game doesn't wait for the timekeeper behind tables that have closed"
 
   attempt("ann", :start)
   shared_state.change(Shared, (lobby, _) => {
-    expect lobby.next_unwatched() == lobby.table_of("ann")
+    expect lobby.tables.next_unwatched() == lobby.table_of("ann")
   })
 }
 
@@ -484,7 +473,8 @@ test "whoever misses and whenever, just their cards of the next 3 seconds are to
   var cards_played = 0
   while cards_played < 90 {
     attempt("ann", :start)
-    :at(due) = shared_state.read(Shared, lobby => lobby.alarm(1, 1s)) else panic("a turn is timed")
+    :play_at(due) =
+      shared_state.read(Shared, lobby => lobby.tables.duty(1, 1s)) else panic("a turn is timed")
     pause = rng.choice([0s, 1ms, 1s, 2999ms, 3s, 90s, 90s, 90s, 90s]) else panic("there are pauses")
     _ = tasks.sleep(min(pause, due - Clock.monotonic()))
     shared_state.change(Shared, (lobby, tx) => lobby.play_if_due(edit tx, 1, 1s))
@@ -519,11 +509,15 @@ fn has_turn(name: Str) -> Bool { position(name).contains("Your turn.") }
 
 fn Absences.connected(self) -> List<Text> { trio.filter(name => not @away.has(name)) }
 
-fn Absences.alarm(self) -> Alarm {
-  if @connected().is_empty() { return :at(@last_drop + 10m) }
-  [player] = @connected().filter(name => has_turn(name)) else return :at(@turn_began + 1s)
-  if @connected().size == 1 { return :off }
-  :at(@turn_began + if @missed.has(player) { 15s } else { 90s })
+fn Absences.closing_time(self) -> MonotonicTime? {
+  if @connected().is_empty() { @last_drop + 10m } else { none }
+}
+
+fn Absences.duty(self) -> tables.Duty {
+  if @connected().is_empty() { return :set_aside }
+  [player] = @connected().filter(name => has_turn(name)) else return :play_at(@turn_began + 1s)
+  if @connected().size == 1 { return :wait }
+  :play_at(@turn_began + if @missed.has(player) { 15s } else { 90s })
 }
 
 fn Absences.check_drop(edit self, name: Str) {
@@ -555,7 +549,7 @@ fn Absences.check_return(edit self, name: Str) {
 
 // Returns whether a card was played.
 fn Absences.check_step(edit self, edit rng: random.Rng) -> Bool {
-  is_due = @alarm() is :at(due) and due <= Clock.monotonic()
+  is_due = @duty() is :play_at(due) and due <= Clock.monotonic()
   player = @connected().filter(name => has_turn(name))
   shared_state.change(Shared, (lobby, tx) => lobby.play_if_due(edit tx, 1, 1s))
   if is_due {
@@ -605,7 +599,9 @@ test "whoever goes and comes back, and whenever, the clock and the messages matc
     expect (trio.map(name => position(name)) != before) == was_played
     for name in model.connected() { expect (take_text(name) != "") == was_played }
     if was_played { model.turn_began = Clock.monotonic() }
-    expect shared_state.read(Shared, lobby => lobby.alarm(1, 1s)) == model.alarm()
+    expect shared_state.read(Shared, lobby => lobby.tables.duty(1, 1s)) == model.duty()
+    expect shared_state.read(Shared, lobby => tables.closing_time(lobby.tables, 1))
+      == model.closing_time()
     expect shared_state.read(Shared, lobby => lobby.is_consistent())
   }
 }

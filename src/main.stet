@@ -10,6 +10,7 @@ import ./guests
 import ./lobby { Lobby, Shared }
 import ./mail
 import ./connections
+import ./tables { Tables }
 import ./timekeeper
 import ./words
 
@@ -40,6 +41,10 @@ claim never uses Lobby.say except [Lobby.run]
 
 // The server plays a card only through the function that's proved to wait until it's due.
 claim never uses CardTable.play_for_seat except [Lobby.play_if_due]
+
+// A table is changed or closed only by the functions that see to its mail, seats and codes.
+claim never uses Tables.change except [Lobby.change_table]
+claim never uses Tables.remove except [Lobby.close]
 
 // Scores are shown only by the function that's proved to pair them with the right names.
 claim never uses words.standings except [mail.standings]

@@ -1,9 +1,9 @@
-// Runs a task for each table where someone is connected, which makes the plays that fall due there.
-// One more closes the tables that have stood still for too long, since a task for each of those
-// would take more memory than its game.
+// The tasks that act when a time comes: a watcher for each table where someone is connected, and
+// one that closes the tables that have stood still for too long. tables.stet says when each acts.
 import shared_state
 import tasks
-import ./lobby { Shared, table_changed, table_set_aside, table_unwatched }
+import ./lobby { Shared }
+import ./tables { Duty, table_changed, table_set_aside, table_unwatched }
 
 // `pause` is how long a computer waits before it plays.
 pub fn run(pause: Duration) { _ = tasks.all(() => watch_tables(pause), close_still_tables) }
@@ -12,7 +12,7 @@ fn watch_tables(pause: Duration) {
   tasks.workers(
     max_tasks: tasks.unlimited,  // The limit on connections bounds these tables.
     () => table_unwatched.wait_for_item(
-      () => shared_state.change(Shared, (lobby, _) => lobby.next_unwatched())
+      () => shared_state.change(Shared, (lobby, _) => lobby.tables.next_unwatched())
     ),
     id => watch(id, pause),
   )
@@ -20,27 +20,32 @@ fn watch_tables(pause: Duration) {
 
 fn watch(id: Int, pause: Duration) {
   while not tasks.is_canceled() {
-    if shared_state.change(Shared, (lobby, tx) => lobby.set_aside_if_still(edit tx, id)) { return }
-    alarm = shared_state.read(Shared, lobby => lobby.alarm(id, pause))
-    timeout = match alarm {
-      :closed => return
-      :off => forever
-      :at(due) => due - Clock.monotonic()
+    duty = duty_at(id, pause)
+    timeout = match duty {
+      :play_at(due) => due - Clock.monotonic()
+      :wait => forever
+      :set_aside => if set_aside_if_still(id) { return } else { continue }
+      :stop => return
     }
 
-    _ = table_changed.derive(id).wait_until(
-      timeout,
-      () => shared_state.read(Shared, lobby => lobby.alarm(id, pause)) != alarm,
-    )
+    _ = table_changed.derive(id).wait_until(timeout, () => duty_at(id, pause) != duty)
     shared_state.change(Shared, (lobby, tx) => lobby.play_if_due(edit tx, id, pause))
   }
+}
+
+fn duty_at(id: Int, pause: Duration) -> Duty {
+  shared_state.read(Shared, lobby => lobby.tables.duty(id, pause))
+}
+
+fn set_aside_if_still(id: Int) -> Bool {
+  shared_state.change(Shared, (lobby, tx) => lobby.tables.set_aside_if_still(edit tx, id))
 }
 
 fn close_still_tables() {
   tasks.workers(
     max_tasks: 1,
     () => table_set_aside.wait_for_item(
-      () => shared_state.read(Shared, lobby => lobby.next_to_close())
+      () => shared_state.read(Shared, lobby => lobby.tables.next_to_close())
     ),
     ((id, closes)) => {
       _ = tasks.sleep(closes - Clock.monotonic())
