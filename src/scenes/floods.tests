@@ -115,6 +115,19 @@ test "a guest who is behind for reasons of their own still hears what is said" w
   })
 }
 
+test "even a refused line finds out that a listener has caught up" with scenarios {
+  with_server(() => {
+    gather()
+    flood("Bob", 200)
+    expect receive("Ann").ends_with(missing_talk)
+    expect send("Bob", "say") == "Say what?\n"
+    _ = write_bytes("Ann", "rules\n".repeat(200), 0s)
+    wait(1s)
+    _ = send("Bob", "say ready?")
+    expect receive("Ann").count("\nBob says: ready?\n") == 1
+  })
+}
+
 test "a long paste and a slow listener delay neither the speaker's card nor the news of her miss"
     with scenarios {
   with_server(() => {
