@@ -8,7 +8,7 @@ import ./command
 import ./guests { Name, Session }
 import ./line_reader { LineReader }
 import ./line_writer { LineWriter, max_time_stalled }
-import ./lobby { Shared }
+import ./lobby { Lobby, Shared, find_audience }
 import ./refusals { Refused }
 
 pub const options: listener.Options = listener.Options {
@@ -32,10 +32,6 @@ pub fn handle_connection(edit connection: listener.Connection) {
 
   connection.send("~ Fishing for Weathervanes ~\nWhat is your name, monarch?\n")
   visit = ask_name(edit connection) else return connection.send("Fair winds!\n")
-  shared_state.change(
-    Shared,
-    (lobby, _) => lobby.guests.set_socket(visit.session.id, connection.socket),
-  )
 
   var reader = LineReader(), writer = LineWriter()
   loop {
@@ -66,24 +62,22 @@ fn run_line(session: Session, line: Str) {
   claim never uses tasks except [shared_state.change, shared_state.read, Shared]
   claim never uses network except [Net.unacked_bytes]
 
+  // An audience is exactly those found at its speaker's table, and no table has changed since.
+  claim before Lobby.say(_, _, speaker, _, told) {
+    last Lobby.listeners(name: speaker) returned found and told.names == found
+  }
+
+  claim before Lobby.say { not Lobby.change_table called }
+
   order =
     command.parse(line) else return reply(session, "That isn't a command. Type help for a list.")
-  if order is :say(_) {
-    listeners = shared_state.read(Shared, lobby => lobby.listeners(session.name))
-    for name in listeners { measure_backlog(name) }
-  }
-
-  shared_state.change(Shared, (lobby, tx) => lobby.run(edit tx, session, order)) catch refused {
+  audience = find_audience(session, order)
+  shared_state.change(
+    Shared,
+    (lobby, tx) => lobby.run(edit tx, session, order, audience),
+  ) catch refused {
     reply(session, refused.why)
   }
-}
-
-// A change can't ask a socket itself.
-fn measure_backlog(name: Str) {
-  socket = shared_state.read(Shared, lobby => lobby.guests.socket(name))
-    else panic("a guest's socket is set before their task waits")
-  in_socket = Net.unacked_bytes(socket)
-  shared_state.change(Shared, (lobby, _) => lobby.guests.note_backlog(name, in_socket))
 }
 
 fn reply(session: Session, line: Str) {
@@ -96,7 +90,7 @@ fn ask_name(edit connection: listener.Connection) -> Visit? {
   loop {
     line = line_reader.read_name(edit connection)
     if command.parse(line) is some(:quit) { return none }
-    session = admit(line) catch refused {
+    session = admit(line, connection.socket) catch refused {
       connection.send("{refused.why}\n")
       continue
     }
@@ -105,14 +99,14 @@ fn ask_name(edit connection: listener.Connection) -> Visit? {
   }
 }
 
-fn admit(line: Str) -> Session fails Refused {
+fn admit(line: Str, socket: net.ConnId) -> Session fails Refused {
   if command.parse(line) is some(:back(code)) {
-    return shared_state.change(Shared, (lobby, tx) => lobby.come_back(edit tx, code))
+    return shared_state.change(Shared, (lobby, tx) => lobby.come_back(edit tx, code, socket))
   }
 
   name = Name.of(line.trim())
     else fail Refused { why: "A name is 1 to 16 letters or digits, with no spaces. Try another." }
-  shared_state.change(Shared, (lobby, tx) => lobby.arrive(edit tx, name))
+  shared_state.change(Shared, (lobby, tx) => lobby.arrive(edit tx, name, socket))
 }
 
 // The listener calls this whenever a connection ends, unless handle_connection returned normally.

@@ -1,5 +1,7 @@
 // The people who are connected, and what each has yet to be sent. Only a guest's own task writes to
 // their socket, so one who reads slowly delays nobody else.
+part hearing
+
 import net
 import rate_limit { Bucket, BucketLimit }
 import shared_state { Table, Tx, Visitor }
@@ -15,26 +17,18 @@ const news_limit = BucketLimit { n: 1, per: 5s, burst: 20 }
 pub const too_much_news =
   "There's too much coming and going to announce. Type look to see who's here."
 
-// Others can keep talking, so a guest misses what would put them further behind than this. It's
-// too little to fill a socket. Their task reads no card while it waits to send, and a slow reader
-// whose socket is full looks like one who has stopped.
-const max_talk_waiting = 16 << 10
-const missing_talk = "You're too far behind to hear all that's said.\n"
-
 // A name has no spaces or punctuation, so it can't pass for a computer's name or for a message.
 pub type Name = Text where 1 <= it.size <= 16 and it.bytes.all(b => b.is_letter() or b.is_digit())
 
 // If `is_last` is set, the connection ends once the text is sent.
 pub data Outbox { text: Text = "", is_last: Bool = false }
 
-type Guest {
-  outbox: Outbox = Outbox {},
-  socket: net.ConnId? = none,  // only to ask how much it has yet to deliver
-  news_allowance: Bucket,
-  was_just_warned: Bool = false,
-  talk_waiting: Int = 0,  // At most this many bytes of others' talk have yet to reach them.
-  is_missing_talk: Bool = false,
-}
+type Guest { outbox: Outbox = Outbox {}, news: News, hearing: Hearing }
+
+// How much more news a guest may be told. `was_last_told_of_gap` is set while `too_much_news` is
+// the last thing that they were told. Others' talk doesn't clear it, or a word between visits would
+// bring that notice for each.
+type News { allowance: Bucket, was_last_told_of_gap: Bool = false }
 
 // One connection, and the name that it goes by. No id is used twice.
 pub data Session { name: Text, id: Int }
@@ -67,23 +61,18 @@ pub fn Guests.is_current(self, session: Session) -> Bool {
 }
 
 // Returns a new session for this name, and dismisses the one that had it.
-pub fn Guests.add(edit self, edit tx: Tx, name: Str) -> Session {
+pub fn Guests.add(edit self, edit tx: Tx, name: Str, socket: net.ConnId?) -> Session {
   if @has(name) {
     @dismiss(edit tx, name, "You've come back on another connection. Goodbye.")
   }
 
   id = @next_session
   @next_session += 1
-  @by_session.put(id, Guest { news_allowance: Bucket.full(news_limit, Clock.monotonic()) })
+  news = News { allowance: Bucket.full(news_limit, Clock.monotonic()) }
+  @by_session.put(id, Guest { news, hearing: Hearing { socket } })
   @current.put(key(name), id)
   Session { name, id }
 }
-
-pub fn Guests.set_socket(edit self, id: Int, socket: net.ConnId) {
-  @by_session.at_to_edit(id).socket = socket
-}
-
-pub fn Guests.socket(self, name: Str) -> net.ConnId? { @by_session.at(@session_id(name)).socket }
 
 pub fn Guests.remove(edit self, session: Session) {
   @by_session.remove(session.id)
@@ -94,7 +83,7 @@ pub fn Guests.remove(edit self, session: Session) {
 pub fn Guests.tell(edit self, edit tx: Tx, name: Str, lines: Str) {
   id = @session_id(name)
   edit guest = @by_session.at_to_edit(id)
-  guest.was_just_warned = false
+  guest.news.was_last_told_of_gap = false
   edit outbox = guest.outbox
   if outbox.is_last { return }
   outbox.is_last = outbox.text.size + lines.size > max_outbox_size
@@ -114,54 +103,13 @@ pub fn Guests.reply(edit self, edit tx: Tx, session: Session, lines: Str) {
 pub fn Guests.tell_news(edit self, edit tx: Tx, name: Str, lines: Str) {
   id = @session_id(name)
   edit guest = @by_session.at_to_edit(id)
-  if guest.news_allowance.try_take(news_limit, Clock.monotonic()) is :allowed {
+  if guest.news.allowance.try_take(news_limit, Clock.monotonic()) is :allowed {
     return @tell(edit tx, name, lines)
   }
 
-  if guest.was_just_warned { return }
+  if guest.news.was_last_told_of_gap { return }
   @tell(edit tx, name, too_much_news)
-  @by_session.at_to_edit(id).was_just_warned = true
-}
-
-// Queues a line that someone else said, unless the guest is too far behind.
-pub fn Guests.tell_talk(edit self, edit tx: Tx, name: Str, line: Str) {
-  id = @session_id(name)
-  @by_session.at_to_edit(id).hear(line)
-  tx.wake_all(doorbell(id))
-}
-
-// This leaves `was_just_warned` alone, or a word between visits would bring a warning for each.
-fn Guest.hear(edit self, line: Str) {
-  // Talk ends no connection, disturbs nothing that's queued, and leaves the game most of the
-  // outbox.
-  claim @outbox.is_last == old @outbox.is_last
-  claim @outbox.text.starts_with(old @outbox.text)
-  claim @outbox.text == old @outbox.text
-    or @outbox.text.size <= 16 << 10
-    or (@outbox.text == old @outbox.text + missing_talk
-      and @is_missing_talk
-      and not old @is_missing_talk)
-
-  // Someone who isn't that far behind gets the line.
-  claim if not @outbox.is_last
-      and max(old @talk_waiting, (old @outbox.text).size) + line.size < 16 << 10 {
-    @outbox.text == old @outbox.text + "{line}\n"
-  }
-
-  if @outbox.is_last { return }
-  has_room = max(@talk_waiting, @outbox.text.size) + line.size < max_talk_waiting
-  if not has_room and @is_missing_talk { return }
-
-  @is_missing_talk = not has_room
-  text: Text = if has_room { "{line}\n" } else { missing_talk }
-  @outbox.text.add(text)
-  @talk_waiting += text.size
-}
-
-// Notes that all but `in_socket` bytes of what a guest was sent have reached their machine.
-pub fn Guests.note_backlog(edit self, name: Str, in_socket: Int) {
-  edit guest = @by_session.at_to_edit(@session_id(name))
-  guest.talk_waiting = min(guest.talk_waiting, in_socket + guest.outbox.text.size)
+  @by_session.at_to_edit(id).news.was_last_told_of_gap = true
 }
 
 // Queues a last line, after which the guest's connection ends.
@@ -178,7 +126,7 @@ pub fn Guests.take_outbox(edit self, id: Int) -> Outbox {
 
 test "a guest who falls too far behind is told once, and is sent nothing more" {
   var guests = Guests(), tx = Tx.for_test()
-  session = guests.add(edit tx, "Ann")
+  session = guests.add(edit tx, "Ann", socket: none)
   for _ in 0..100 { guests.tell(edit tx, "Ann", "x".repeat(1023)) }
   outbox = guests.take_outbox(session.id)
   expect outbox.is_last

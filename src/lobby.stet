@@ -1,5 +1,8 @@
 // The state that all connections share. A change runs on a draft, so if it fails or panics, the
 // state stays as it was and the other connections carry on.
+part say
+
+import net
 import shared_state { SharedState, Table, Tx, Visitor }
 import ./allowances { Allowances }
 import ./board { SeatCount }
@@ -34,7 +37,8 @@ pub fn new(max_games_still: Int) -> SharedState<Lobby> {
   shared_state.new(Lobby { tables: Tables(max_games_still) }, Lobby.visit_tables)
 }
 
-pub fn Lobby.arrive(edit self, edit tx: Tx, name: Name) -> Session fails Refused {
+pub fn Lobby.arrive(edit self, edit tx: Tx, name: Name, socket: net.ConnId?) -> Session
+    fails Refused {
   // A name alone never gets a caller a seat, or another guest's place.
   claim before Guests.add(_, _, added) {
     Guests.has(name: added) returned false and Lobby.table_of(name: added) returned none
@@ -52,12 +56,13 @@ pub fn Lobby.arrive(edit self, edit tx: Tx, name: Name) -> Session fails Refused
     fail Refused { why: "That name is away from a game. Type back and your code, or try another." }
   }
 
-  session = @guests.add(edit tx, name)
+  session = @guests.add(edit tx, name, socket)
   @guests.tell(edit tx, name, "Welcome to the cloud, {name}.\n{command.help}")
   session
 }
 
-pub fn Lobby.come_back(edit self, edit tx: Tx, code: Str) -> Session fails Refused {
+pub fn Lobby.come_back(edit self, edit tx: Tx, code: Str, socket: net.ConnId?) -> Session
+    fails Refused {
   // The caller becomes the code's owner, and is the only one to be sent that person's look.
   claim before Guests.add(_, _, name) {
     last Codes.redeem(code: code) returned owner and name == owner
@@ -72,7 +77,7 @@ pub fn Lobby.come_back(edit self, edit tx: Tx, code: Str) -> Session fails Refus
   now = Clock.monotonic()
   name = @codes.redeem(code, now)
   id = @table_of(name) else panic("a code is revoked when its owner gets up")
-  session = @guests.add(edit tx, name)
+  session = @guests.add(edit tx, name, socket)
   @change_table(edit tx, id, card_table => card_table.come_back(name, now))
   @guests.tell(edit tx, name, "Welcome back, {name}.\n{@tables.at(id).look(name)}")
   session
@@ -94,7 +99,8 @@ pub fn Lobby.depart(edit self, edit tx: Tx, session: Session) {
   @forget_if_free(session.name)
 }
 
-pub fn Lobby.run(edit self, edit tx: Tx, session: Session, order: Command) fails Refused {
+pub fn Lobby.run(edit self, edit tx: Tx, session: Session, order: Command, audience: Audience)
+    fails Refused {
   // A guest looks, plays and leaves only as themselves, and only they are sent what they looked at.
   claim before CardTable.look(_, viewer) { viewer == session.name }
   claim before CardTable.play(_, player, card, _) {
@@ -143,7 +149,7 @@ pub fn Lobby.run(edit self, edit tx: Tx, session: Session, order: Command) fails
       @own_table(name),
       card_table => card_table.play(name, card, Clock.monotonic()),
     )
-    :say(text) => @say(edit tx, name, text)
+    :say(text) => @say(edit tx, name, text, audience)
     :leave => {
       @leave(edit tx, name, @own_table(name))
       @guests.tell(edit tx, name, "You leave the table.")
@@ -154,11 +160,6 @@ pub fn Lobby.run(edit self, edit tx: Tx, session: Session, order: Command) fails
       @guests.dismiss(edit tx, name, "Fair winds!")
     }
   }
-}
-
-// The others who are connected at this guest's table, if they're at one.
-pub fn Lobby.listeners(self, name: Str) -> List<Text> {
-  @tables.at(@table_of(name) else return []).seats.connected().filter(person => person != name)
 }
 
 pub fn Lobby.is_playing(self, session: Session) -> Bool {
@@ -203,54 +204,6 @@ fn Lobby.join(edit self, edit tx: Tx, name: Str, id: Int) fails Refused {
   if @table_of(name) is not none { fail Refused { why: "You're already at a table." } }
   @seating.put(guests.key(name), id)
   @change_table(edit tx, id, card_table => card_table.join(name))
-}
-
-fn Lobby.say(edit self, edit tx: Tx, name: Str, text: Str) fails Refused {
-  // Only the speaker and those found at their table are told, and only this one line.
-  claim before Guests.tell(_, _, to, lines) { to == name and lines == "{name} says: {text}" }
-  claim before Guests.tell_talk(_, _, to, line) {
-    line == "{name} says: {text}"
-      and last Lobby.listeners(name: name) returned found
-      and found.has(to)
-  }
-
-  // Each of them is, and nobody is told of a line that's refused.
-  claim if succeeds { Guests.tell called and Lobby.listeners returned _ }
-  claim after Lobby.listeners returned found {
-    every person in found { Guests.tell_talk(name: person) called }
-  }
-
-  claim if fails { identical(self, old self) }
-  claim if text.is_empty() or text.has_controls() { fails }
-  claim if succeeds { Codes.is_any_in(text: text) returned false }
-
-  // Each line is paid for by its speaker and their table.
-  claim before Allowances.use_line(_, payer, charged, _) {
-    payer == name and last Lobby.own_table(name: name) returned own and charged == own
-  }
-
-  claim succeeds == (Allowances.use_line returned true)
-
-  id = @own_table(name)
-  if text.is_empty() { fail Refused { why: "Say what?" } }
-
-  // A control character could start a line that passes for the server's, or redraw a terminal.
-  if text.has_controls() { fail Refused { why: "Say that in plain text." } }
-  if @codes.is_any_in(text) { fail Refused { why: "Keep your code to yourself." } }
-  if not @allowances.use_line(name, id, Clock.monotonic()) {
-    fail Refused { why: "Too much talk. Wait a moment, and say it again." }
-  }
-
-  line = words.talk(name, text)
-  @guests.tell(edit tx, name, line)
-  listeners = @listeners(name)
-  for at, person in listeners {
-    invariant after Lobby.listeners returned _ {
-      every told in listeners[..at] { Guests.tell_talk(name: told) called }
-    }
-
-    @guests.tell_talk(edit tx, person, line)
-  }
 }
 
 fn Lobby.leave(edit self, edit tx: Tx, name: Str, id: Int) {

@@ -29,7 +29,7 @@ type Step =
   | let_time_pass(cards: u8)
 
 fn arrive(name: Str) {
-  _ = shared_state.change(Shared, (lobby, tx) => lobby.arrive(edit tx, name))
+  _ = shared_state.change(Shared, (lobby, tx) => lobby.arrive(edit tx, name, socket: none))
 }
 
 fn Lobby.session(self, name: Str) -> Session { Session { name, id: @guests.session_id(name) } }
@@ -48,8 +48,8 @@ fn connect(name: Str) -> Bool {
   shared_state.change(Shared, (lobby, tx) => {
     replaced = if lobby.guests.has(name) { lobby.session(name) } else { none }
     _ = match codes.code_of(lobby.codes, name) {
-      some(code) => lobby.come_back(edit tx, code)
-      none => lobby.arrive(edit tx, name)
+      some(code) => lobby.come_back(edit tx, code, socket: none)
+      none => lobby.arrive(edit tx, name, socket: none)
     }
 
     if replaced is some(session) { lobby.depart(edit tx, session) }
@@ -63,10 +63,10 @@ fn connect(name: Str) -> Bool {
 // Returns why the command was refused, or "" if it wasn't. A refusal drops its draft, as it does in
 // the server.
 fn refusal(name: Str, order: Command) -> Text {
-  shared_state.change(
-    Shared,
-    (lobby, tx) => lobby.run(edit tx, lobby.session(name), order),
-  ) catch refused {
+  shared_state.change(Shared, (lobby, tx) => {
+    audience = Audience { names: lobby.listeners(name) }  // They have no sockets to measure.
+    lobby.run(edit tx, lobby.session(name), order, audience)
+  }) catch refused {
     return refused.why
   }
 

@@ -38,6 +38,7 @@ claim never uses CardTable.come_back except [Lobby.come_back]
 // A guest is heard only through the functions that are proved to use their own name and table.
 claim never uses guests.Guests.tell_talk except [Lobby.say]
 claim never uses Lobby.say except [Lobby.run]
+claim never uses Lobby.run except [connections.run_line]
 
 // The server plays a card only through the function that's proved to wait until it's due.
 claim never uses CardTable.play_for_seat except [Lobby.play_if_due]
