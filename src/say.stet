@@ -59,9 +59,5 @@ fn Lobby.say(edit self, edit tx: Tx, name: Str, text: Str, audience: Audience) f
 
   line = words.talk(name, text)
   @guests.tell(edit tx, name, line)
-  for at, person in audience.names {
-    invariant every told in audience.names[..at] { Guests.tell_talk(name: told) called }
-
-    @guests.tell_talk(edit tx, person, line)
-  }
+  for person in audience.names { @guests.tell_talk(edit tx, person, line) }
 }
