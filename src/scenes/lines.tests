@@ -3,16 +3,17 @@ import server/scenarios { wait, write_bytes }
 import ../main { with_server }
 import ../transcript { offered }
 import ./helpers/client { receive, send, send_part }
+import ./helpers/expected { line_too_long, silent_too_long }
 import ./helpers/steps { arrive, start_game }
 
 test "a bad line doesn't end a visit, but a long silence does" with scenarios {
   with_server(() => {
     arrive(["Ann"])
-    expect send("Ann", "x".repeat(5000)) == "That line is too long.\n"
+    expect send("Ann", "x".repeat(5000)) == line_too_long
     wait(29m)
     expect send("Ann", "dance").starts_with("That isn't a command")
     wait(31m)
-    expect receive("Ann") == "You've been silent for too long. Goodbye.\n"
+    expect receive("Ann") == silent_too_long
   })
 }
 
@@ -20,7 +21,7 @@ test "a line may have 256 bytes, and a longer name ends the connection" with sce
   with_server(() => {
     arrive(["x".repeat(16)[..], "Ann"])
     expect send("Ann", "tables".pad_end(256)).starts_with("No table has a free seat.")
-    expect send("Ann", "tables".pad_end(257)) == "That line is too long.\n"
+    expect send("Ann", "tables".pad_end(257)) == line_too_long
     reply = write_bytes("b", "{"x".repeat(257)}\n", 1s)
     expect reply.bytes().ends_with("That line is too long. Goodbye.\n") and reply.is_closed()
   })
@@ -35,7 +36,7 @@ test "a player is sent their game while their overlong line is unended" with sce
     _ = send("Ann", lead)
     text = receive("Bob")
     expect text.starts_with("Ann plays {lead}.") and text.contains("Your turn.")
-    expect send("Bob", "quit") == "That line is too long.\n"
+    expect send("Bob", "quit") == line_too_long
     expect send("Bob", offered(text)[0]).starts_with("Bob plays {offered(text)[0]}.")
   })
 }
@@ -53,7 +54,7 @@ test "silence counts from a guest's last byte, whatever they've half typed or be
     wait(9m)
     expect receive("Ann") == ""
     wait(2m)
-    expect receive("Ann") == "You've been silent for too long. Goodbye.\n"
+    expect receive("Ann") == silent_too_long
   })
 }
 

@@ -3,7 +3,7 @@ import tasks
 import server/scenarios { close, wait, write_bytes }
 import ../main { with_server }
 import ./helpers/client { receive, send }
-import ./helpers/expected { greeting }
+import ./helpers/expected { greeting, silent_too_long }
 import ./helpers/steps { arrive }
 
 test "a name is asked for until it's a good one that's free" with scenarios {
@@ -47,6 +47,6 @@ test "a caller who gives no name can quit, and is otherwise dropped after a minu
     wait(59s)
     expect receive("b") == ""
     wait(2s)
-    expect receive("b") == "You've been silent for too long. Goodbye.\n"
+    expect receive("b") == silent_too_long
   })
 }

@@ -4,7 +4,7 @@ import server/scenarios { checkpoint, close, send_sigterm }
 import ../main { with_known_deal, with_server }
 import ../transcript { code_in, offered }
 import ./helpers/client { receive, send, send_part }
-import ./helpers/expected { greeting, no_seat, shutting_down }
+import ./helpers/expected { greeting, line_too_long, no_seat, shutting_down }
 import ./helpers/steps { arrive, start_game }
 
 fn expect_prompt_shutdown(name: Str) {
@@ -91,7 +91,7 @@ fn random_pieces(edit rng: random.Rng) -> List<Text> {
 }
 
 fn reply_to(line: Str) -> Str {
-  if line.size > 256 { return "That line is too long.\n" }
+  if line.size > 256 { return line_too_long }
   if line.trim() == "start" { return "The game has already started.\n" }
   "That isn't a command. Type help for a list.\n"
 }

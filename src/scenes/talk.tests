@@ -4,7 +4,7 @@ import server/scenarios { checkpoint, close, wait, write_bytes }
 import ../main { with_known_deal, with_server }
 import ../transcript { code_in, last_card, offered }
 import ./helpers/client { receive, send, wait_until }
-import ./helpers/expected { cut_off, greeting, no_table, not_plain }
+import ./helpers/expected { cut_off, greeting, line_too_long, no_table, not_plain }
 import ./helpers/steps {
   arrive, come_back, expect_miss_at, gather, next_prompt, play_to_end, start_game,
 }
@@ -100,7 +100,7 @@ test "what is said may fill a line, and none of a longer one is passed on" with 
   with_server(() => {
     gather()
     expect_heard("Bob", "x".repeat(252), others: ["Ann"])
-    expect send("Bob", "say {"x".repeat(253)}") == "That line is too long.\n"
+    expect send("Bob", "say {"x".repeat(253)}") == line_too_long
     expect receive("Ann") == ""
   })
 }

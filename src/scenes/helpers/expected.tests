@@ -1,6 +1,8 @@
 // Lines that scenes expect. They're written out again, so that a change to the server's is noticed.
 
 pub const greeting = "~ Fishing for Weathervanes ~\nWhat is your name, monarch?\n"
+pub const line_too_long = "That line is too long.\n"
+pub const silent_too_long = "You've been silent for too long. Goodbye.\n"
 pub const replaced = "You've come back on another connection. Goodbye.\n"
 pub const shutting_down = "The server is shutting down. Goodbye.\n"
 
