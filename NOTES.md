@@ -60,7 +60,7 @@
 - A code has only capitals and digits, without 0, O, 1 or I, and may be typed in any case.
 - The computer that takes over after `leave` or `quit` plays as that person's regent. Someone whose
   connection ends in any other way during a game is away, even if the server ended it for silence or for
-  not reading. The others are told, and `look` lists who is away.
+  not reading. The others are told, and `look` lists who is away. Between games, they just leave the table.
 - A computer plays for someone who is away under that person's own name. Its pause counts from the start
   of the turn, so it plays at once if they drop later than that.
 - Someone who comes back is shown `look`, and nothing is replayed.
